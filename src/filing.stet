@@ -1,0 +1,124 @@
+// Chooses the terms that a search is filed under.
+//
+// A *cover* of a query is a list of terms, at least one of which any match must have. Its weight is
+// the sum of their counts, which estimates how often the search will be a candidate.
+import ./profiles { Profile }
+import ./queries { Query, SalaryRange, fits }
+import ./terms { Counts, Term, has_term }
+
+// A wider salary range would take many lists and rule out few profiles, so it has no cover.
+const max_bands = 8
+
+pub spec fn has_any(profile: Profile, cover: [Term]) -> Bool {
+  any term in cover { has_term(profile, term) }
+}
+
+// Whether the query is this skill, or is joined to it by `and`.
+spec fn requires(query: Query, name: Text) -> Bool {
+  match query {
+    :skill(own) => own == name
+    :all_of(parts) => any part in parts { requires(part, name) }
+    else => false
+  }
+}
+
+spec fn total_count(cover: [Term], counts: Counts) -> Int { cover.sum(term => counts.of(term)) }
+
+pub fn choose(query: Query, counts: Counts) -> List<Term> {
+  // No match is missed, however wrong the counts are.
+  claim every profile: Profile {
+    if fits(profile, query) { has_any(profile, result) }
+  }
+
+  // The chosen terms are together no more common than any skill that the search requires.
+  claim every name: Text {
+    if requires(query, name) {
+      total_count(result, counts) <= counts.of(:skill(name)) and not result.has(:everyone)
+    }
+  }
+
+  cover_of(query, true, counts) else [:everyone]
+}
+
+// Covers the profiles for which the query's answer is `wanted`. Returns none if those profiles
+// needn't have any term.
+fn cover_of(query: Query, wanted: Bool, counts: Counts) -> List<Term>? {
+  claim if result is some(cover) { not cover.has(:everyone) }
+  claim if result is some(cover) {
+    every profile: Profile {
+      if fits(profile, query) == wanted { has_any(profile, cover) }
+    }
+  }
+
+  claim every name: Text {
+    if wanted and requires(query, name) {
+      result is some(cover) and total_count(cover, counts) <= counts.of(:skill(name))
+    }
+  }
+
+  match query {
+    :skill(name) => if wanted { [:skill(name)] } else { none }
+    :salary(range) => if wanted { bands_of(range) } else { none }
+    :excluding(inner) => cover_of(inner, not wanted, counts)
+    :all_of(parts) => {
+      covers = parts.map(part => cover_of(part, wanted, counts))
+      if wanted { rarest(covers, counts) } else { joined(covers) }
+    }
+    :any_of(parts) => {
+      covers = parts.map(part => cover_of(part, wanted, counts))
+      if wanted { joined(covers) } else { rarest(covers, counts) }
+    }
+  }
+}
+
+fn bands_of(range: SalaryRange) -> List<Term>? {
+  claim if result is some(cover) {
+    every band in terms.band_of(range.low)..=terms.band_of(range.high) {
+      cover.has(:salary_band(band))
+    }
+  }
+
+  first = terms.band_of(range.low)
+  count = terms.band_of(range.high) - first + 1
+  if count > max_bands { return none }
+
+  List.filled_by(count, i => Term.salary_band(first + i))
+}
+
+// When a profile has to fit every part, any part's cover will do. A tie goes to the shorter cover,
+// and then to the earlier one.
+fn rarest(covers: [List<Term>?], counts: Counts) -> List<Term>? {
+  claim result is none or covers.has(result)
+  claim every other in covers {
+    if other is some(cover) {
+      result is some(best) and total_count(best, counts) <= total_count(cover, counts)
+    }
+  }
+
+  covers.filter_map(cover => cover).min_by(cover => (weight(cover, counts), cover.size))
+}
+
+// When a profile may fit any part, every part's cover is needed.
+fn joined(covers: [List<Term>?]) -> List<Term>? {
+  claim if result is some(all) {
+    every part in covers {
+      part is some(cover) and every term in cover { all.has(term) }
+    }
+  }
+
+  var all = Set<Term>()
+  for cover in covers { all.extend(try cover) }
+  all.into_list()
+}
+
+fn weight(cover: [Term], counts: Counts) -> Int { cover.sum(term => Int(counts.of(term))) }
+
+// The terms whose counts `choose` may look at.
+pub fn terms_to_count(query: Query) -> List<Term> {
+  match query {
+    :skill(name) => [:skill(name)]
+    :salary(range) => bands_of(range) else []
+    :excluding(inner) => terms_to_count(inner)
+    :all_of(parts) | :any_of(parts) => parts.flat_map(terms_to_count)
+  }
+}
