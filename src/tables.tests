@@ -1,0 +1,66 @@
+import system { FakeDisk }
+
+with Fs, Disk, FileInfo, FileControl = FakeDisk.new()
+
+data Number { value: Int }
+Number is Bytes
+
+// The blocks are tiny, so that a few entries fill several.
+fn write(path: Path, numbers: Map<Text, Int>) -> Seal {
+  var writer = Writer(block_bytes: 24)
+  for key in numbers.keys().sorted() { writer.add(key, Number { value: numbers[key] }) }
+  writer.seal(path)
+}
+
+fn merged(edit tables: [Table], prefix: Str) -> List<(Text, List<Int>)> {
+  var seen = List<(Text, List<Int>)>()
+  each_merged<Number>(edit tables, prefix, (key, numbers) => {
+    seen.push((key, numbers.map(number => number.value)))
+  })
+
+  seen
+}
+
+test "a table has just what was written" (numbers: Map<Text, Int>, others: List<Text>) {
+  var table = open("t", write("t", numbers))
+  for key in numbers.keys() + others {
+    expect table.get<Number>(key)?.value == numbers.get(key)
+    expect table.count_before(key) == numbers.count((each, _) => each < key)
+  }
+}
+
+test "merging visits each key with the prefix once, with its values in order" {
+  older = Map<Text, Int>.of_pairs([("a:x", 1), ("b:x", 2), ("b:z", 3), ("c:x", 4)])
+  newer = Map<Text, Int>.of_pairs([("b:y", 5), ("b:z", 6)])
+  var tables: List<Table> = [
+    open("1", write("1", older)),
+    open("2", write("2", Map())),
+    open("3", write("3", newer)),
+  ]
+  expect merged(edit tables, "b:") == [("x", [2]), ("y", [5]), ("z", [3, 6])]
+}
+
+fn read_all(path: Path, seal: Seal) -> List<(Text, List<Int>)> {
+  var tables: List<Table> = [open(path, seal)]
+  merged(edit tables, "")
+}
+
+test "a change to any byte, or a cut at any byte, is noticed" {
+  seal = write("t", Map.of(["a", "b", "c", "d", "e", "f"], key => (key, 7)))
+  sound = io.read("t")
+  for at in 0..sound.size {
+    var changed = copy sound
+    changed[at] ^= 1
+    io.save("t", changed)
+    expect read_all("t", seal) fails extents.Damaged { .. }
+
+    io.save("t", sound[..at])
+    expect read_all("t", seal) fails extents.Damaged { .. }
+  }
+}
+
+test "another table of the same shape is noticed" {
+  seal = write("t", Map.of_pairs([("a", 1)]))
+  _ = write("t", Map.of_pairs([("a", 2)]))
+  expect read_all("t", seal) fails extents.Damaged { .. }
+}
