@@ -29,4 +29,23 @@ pub fn read<T: Bytes<Anywhere> + Owned>(file: io.File, extent: Extent) -> T {
   bytes.try_decode<T>(encoded) else fail damaged(file)
 }
 
+// A frame is a value that comes after its own size and checksum, for a reader that has no Extent.
+const frame_header_size = 12
+
+pub fn append_frame<T: Bytes<Anywhere>>(edit contents: List<u8>, value: T) {
+  encoded = bytes.encode(value)
+  contents.put_le64(u64(encoded.size))
+  contents.put_le32(crc.crc32c(0, encoded))
+  contents.extend(encoded)
+}
+
+// Finds the value in the frame that starts at `at`, which mustn't run past `end`.
+pub fn frame_at(file: io.File, at: Size, end: Size) -> Extent {
+  header = file.read_exact(at, frame_header_size) else fail damaged(file)
+  (some(size), some(checksum)) = (header.le64(0), header.le32(8)) else panic("the header is whole")
+  if i128(size) > end - at - frame_header_size { fail damaged(file) }
+
+  Extent { at: at + frame_header_size, size: Size(size), checksum }
+}
+
 pub fn damaged(file: io.File) -> Damaged { Damaged { file: file.name } }

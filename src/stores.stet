@@ -1,0 +1,125 @@
+// A store's folder, and the one way to change it.
+//
+// The manifest says what the store holds. A change writes and syncs whatever else it needs, and
+// then replaces the manifest, so a crash leaves all of the change or none of it.
+import bytes { Bytes }
+import file_changes
+import file_trees
+import io
+import ./extents
+import ./tables { Seal, Table }
+
+pub type Kind = segment | ledger
+
+pub data TableFile { kind: Kind, number: Size, seal: Seal }
+
+pub data Manifest {
+  next_number: Size = 1,
+  segments: List<TableFile> = [],  // The oldest comes first.
+}
+
+pub Manifest is Bytes { is_saved = true }
+
+pub data Store { folder: Path, manifest: Manifest }
+
+pub type Refusal = no_store(folder: Text) | not_empty(folder: Text)
+
+pub Refusal is Shown {
+  fn text(self) -> LogLine {
+    match self {
+      :no_store(folder) => "there's no store in {folder} (\"standing init\" makes one)"
+      :not_empty(folder) => "{folder} has files in it, and no manifest"
+    }
+  }
+}
+
+// Leaves an existing store as it is. Only this starts from nothing, so a mistyped folder or a lost
+// manifest is never taken for an empty store.
+pub fn create(folder: Path) {
+  io.make_folders(folder)
+  _lock = io.lock("{folder}/")
+  names = io.list_names(folder)
+  if names.has("manifest") {
+    _ = load(folder)
+  } else if names.all(name => file_trees.is_unfinished(name)) {
+    save(folder, Manifest {})
+  } else {
+    fail Refusal.not_empty(folder.display())
+  }
+}
+
+// Changes wait while `open` runs, so it should only open the files that it needs. Those can be read
+// afterward, even once a merge has removed them.
+pub fn view<R: Owned, E>(folder: Path, open: fn(Store) -> R fails E) -> R {
+  _lock = lock(folder, shared: true)
+  open(Store { folder, manifest: load(folder) })
+}
+
+// The change is durable when this returns.
+pub fn change<R, E>(folder: Path, make_change: fn(edit Store) -> R fails E) -> R {
+  _lock = lock(folder, shared: false)
+  before = load(folder)
+  var store = Store { folder, manifest: before }
+  outcome = make_change(edit store)
+  if store.manifest != before { save(folder, store.manifest) }
+
+  // The change has been made, so this can't fail it. The next change will try again.
+  store.remove_unused_files() catch e { Log.line("standing: couldn't remove an unused file: {e}") }
+  outcome
+}
+
+fn lock(folder: Path, shared: Bool) -> io.Lock {
+  if not io.exists("{folder}/manifest") { fail Refusal.no_store(folder.display()) }
+  io.lock("{folder}/", shared: shared)
+}
+
+fn load(folder: Path) -> Manifest {
+  // A run may have been killed after it renamed the manifest and before it synced the folder.
+  // Nothing may be shown or built on that manifest while a power cut could still undo it.
+  io.sync(folder)
+
+  file = io.open("{folder}/manifest")
+  size = file.size()
+  extent = extents.frame_at(file, 0, size)
+  if extent.end() != size { fail extents.damaged(file) }
+
+  extents.read<Manifest>(file, extent)
+}
+
+fn save(folder: Path, manifest: Manifest) {
+  var contents = List<u8>()
+  extents.append_frame(edit contents, manifest)
+  io.save("{folder}/manifest", contents)
+}
+
+fn file_name(kind: Kind, number: Size) -> Text { "{kind.name}-{number.zero_pad(6)}" }
+
+pub fn TableFile.name(self) -> Text { file_name(@kind, @number) }
+
+fn is_table_name(name: Str) -> Bool {
+  (kind, some(digits)) = name.cut('-') else return false
+  Kind.from_name(kind) is not none and digits.parse_digits(10) is not none
+}
+
+pub fn Store.open(self, files: [TableFile]) -> List<Table> {
+  files.map(file => tables.open("{@folder}/{file.name()}", file.seal))
+}
+
+// Writes a new table. It's part of the store once the caller has put it in the manifest.
+pub fn Store.seal(edit self, kind: Kind, edit writer: tables.Writer) -> TableFile {
+  number = @manifest.next_number
+  @manifest.next_number += 1
+  TableFile { kind, number, seal: writer.seal("{@folder}/{file_name(kind, number)}") }
+}
+
+// Removes the tables that a merge has replaced, and whatever an unfinished change left behind.
+fn Store.remove_unused_files(self) {
+  in_use = @manifest.segments.map(file => file.name())
+  for name in io.list_names(@folder) {
+    if is_table_name(name) and not in_use.has(name) {
+      io.remove("{@folder}/{name}", durable: false)
+    }
+  }
+
+  _ = file_changes.remove_temps(@folder)
+}
