@@ -1,10 +1,70 @@
 // Each command's input and output. Nothing is printed while the store is locked, so a slow reader
 // holds nobody up.
+import io
+import system
+import ./profiles { Id }
+import ./segments { QueryText }
 import ./stores
+
+pub data BadInput { line_number: Size?, message: Text }
+
+pub BadInput is Shown {
+  fn text(self) -> LogLine {
+    message = system.unquoted_line(@message)
+    if @line_number is some(number) { "line {number}: {message}" } else { message }
+  }
+}
 
 pub fn init(folder: Path) { stores.create(folder) }
 
+pub fn save(folder: Path, id: Id, query: Str) {
+  searches = Map<Id, QueryText>.of_pairs([(id, read_query(query, none))])
+  stores.change(folder, (edit store) => segments.save(edit store, searches))
+}
+
+pub fn load(folder: Path, file: Path?) {
+  var searches = Map<Id, QueryText>(), line_number = 0
+  io.reader_or_stdin(file).each_line(line => {
+    line_number += 1
+    text = line.utf8() else fail BadInput { line_number, message: "it isn't UTF-8" }
+    if text.is_blank() { return }
+
+    (word, query) = split_first_word(text.trim())
+    id = Id.of(word) else fail BadInput { line_number, message: "an id must be one printable word" }
+    if searches.has(id) {
+      fail BadInput { line_number, message: "an earlier line has the id {id}" }
+    }
+
+    searches[id] = read_query(query, line_number)
+  })
+
+  stores.change(folder, (edit store) => segments.save(edit store, searches))
+}
+
+fn split_first_word(text: Str) -> (Str, Str) {
+  end = text.find_in(ascii_set(" \t")) else text.size
+  (text[..end], text[end..])
+}
+
+fn read_query(text: Str, line_number: Size?) -> QueryText {
+  QueryText(text.trim()) catch e {
+    fail BadInput { line_number, message: "{e.message}, at column {e.column} of the query" }
+  }
+}
+
+pub fn remove(folder: Path, ids: [Id]) {
+  stores.change(folder, (edit store) => segments.remove(edit store, Set.of(ids)))
+}
+
+pub fn list(folder: Path) {
+  var opened = stores.view(folder, store => store.open(store.manifest.segments))
+  io.with_stdout(add => segments.each_search(edit opened, (id, filed) => {
+    add("{id}\t{filed.text}\t{filed.filed_under.join(", ")}\n")
+  }))
+}
+
 pub fn status(folder: Path) {
   manifest = stores.view(folder, store => store.manifest)
+  Console.print("searches: {manifest.search_count}")
   Console.print("segments: {manifest.segments.size}")
 }

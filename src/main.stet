@@ -2,6 +2,8 @@
 import cli
 import io
 import ./commands
+import ./profiles { Id }
+import ./segments
 
 // Keeps saved searches, and finds every one that a new profile satisfies.
 data Options {
@@ -10,17 +12,28 @@ data Options {
 }
 
 type Command =
-  | init    // make an empty store
-  | status  // show the store's files and totals
+  | init                        // make an empty store
+  | save(id: Id, query: Text)   // save a search, or replace the one with this id
+  | load(file: cli.FileOrDash)  // save all the searches in a file, each a line of ID QUERY, or none
+  | remove(ids: Ids)            // remove searches
+  | list                        // print each search, and the terms that it's filed under
+  | status                      // show the store's files and totals
+
+type Ids = List<Id> where it.size > 0
 
 Options is cli.Cli { store as "-s --store DIR", command as "COMMAND" }
 
+const input_refused = 1
 const file_failed = 3
 
 fn run(options: Options) -> u8 {
   folder: Path = if options.store is some(named) { named.path() } else { "standing-store" }
   match options.command {
     :init => commands.init(folder)
+    :save(id, query) => commands.save(folder, id, query)
+    :load(file) => commands.load(folder, file.path())
+    :remove(ids) => commands.remove(folder, ids)
+    :list => commands.list(folder)
     :status => commands.status(folder)
   }
 
@@ -29,5 +42,12 @@ fn run(options: Options) -> u8 {
 
 fn main() -> u8 {
   options = cli.read<Options>("standing") catch e { return cli.report(e) }
-  run(options) catch e { io.report(file_failed, "standing: {e}") }
+  run(options) catch e {
+    code: u8 = match e {
+      commands.BadInput(_) | segments.UnknownSearch(_) => input_refused
+      else => file_failed
+    }
+
+    io.report(code, "standing: {e}")
+  }
 }

@@ -3,6 +3,15 @@ import server/scenarios { CommandResult, check_all_or_nothing, read_file, run_co
 
 fn with_machine(scene: fn()) { scenarios.run(main, autostart: false, scene) }
 
+fn with_store(scene: fn()) {
+  with_machine(() => {
+    succeed("init")
+    scene()
+  })
+}
+
+fn succeed(arguments: Str, input: Str = "") { _ = output(arguments, input) }
+
 // Runs a command that has to succeed, and returns its output.
 fn output(arguments: Str, input: Str = "") -> Text {
   outcome = run_command(arguments, input: input)
@@ -32,4 +41,44 @@ test "only init makes a store, and only in an empty folder" with scenarios {
 
 test "whatever fails, init makes a whole store or none" with scenarios {
   with_machine(() => check_all_or_nothing("init", reads: ["status"]))
+}
+
+test "searches are saved, replaced and removed" with scenarios {
+  with_store(() => {
+    succeed("load -", "b Rust or go\r\n\n  a\tnot php \nc sql")
+    succeed("save c 'zig and not sql'")
+    expect output("list")
+      == "a\tnot php\teveryone\nb\tRust or go\tskill:rust, skill:go\nc\tzig and not sql\tskill:zig\n"
+
+    succeed("remove b c b")
+    succeed("init")
+    expect output("list") == "a\tnot php\teveryone\n"
+    expect output("status").contains("searches: 1\n")
+  })
+}
+
+test "a command with one bad search changes nothing" with scenarios {
+  with_store(() => {
+    succeed("save a go")
+    expect run_command("load -", input: "b sql\nc sql rust") == CommandResult {
+      exit_code: 1,
+      stderr: "standing: line 2: expected \"and\", \"or\" or the end, at column 5 of the query\n",
+    }
+
+    expect run_command("load -", input: "b sql\nb go")
+      == CommandResult { exit_code: 1, stderr: "standing: line 2: an earlier line has the id b\n" }
+    expect run_command("remove a b")
+      == CommandResult { exit_code: 1, stderr: "standing: there's no search with the id b\n" }
+    expect run_command("save b '(go'").exit_code == 1
+    expect run_command("save 'b c' go").exit_code == 2
+    expect output("list") == "a\tgo\tskill:go\n"
+  })
+}
+
+test "whatever fails, searches are changed wholly or not at all" with scenarios {
+  with_store(() => {
+    succeed("load -", "a go\nb sql")
+    write_file("more", "b rust\nc not php")
+    check_all_or_nothing(each("load more", "remove a b"), reads: ["list", "status"])
+  })
 }

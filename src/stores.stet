@@ -16,6 +16,7 @@ pub data TableFile { kind: Kind, number: Size, seal: Seal }
 pub data Manifest {
   next_number: Size = 1,
   segments: List<TableFile> = [],  // The oldest comes first.
+  search_count: Size = 0,
 }
 
 pub Manifest is Bytes { is_saved = true }

@@ -1,0 +1,118 @@
+// Segments are the sealed tables that hold the searches, and the lists that they're filed in.
+//
+// A segment has a row for each search that was saved or removed, and then a list for each term. A
+// list names searches by their rows' positions. Of the rows for one id, the newest segment's
+// counts.
+import bytes { Bytes }
+import ./postings { Postings }
+import ./profiles { Id }
+import ./queries { Query }
+import ./stores { Store }
+import ./syntax
+import ./tables { Table }
+import ./terms { Counts }
+
+// The rows have to sort first, so that the nth row is at position n.
+const row_prefix = "s:"
+const list_prefix = "t:"
+
+// `filed_under` repeats what the lists say, so that a listing needn't read them.
+pub data Filed { text: Text, filed_under: List<Text> }
+
+type Row = saved(Filed) | removed
+data Listed { positions: List<Size> }
+
+Row is Bytes { is_saved = true }
+Listed is Bytes { is_saved = true }
+
+// A query as it was written, which is known to parse.
+pub type QueryText { pub readonly text: Text }
+
+pub fn QueryText.new(text: Str) -> QueryText {
+  _ = syntax.parse(text)
+  QueryText { text }
+}
+
+pub data UnknownSearch { id: Text }
+
+pub UnknownSearch is Shown {
+  fn text(self) -> LogLine { "there's no search with the id {@id}" }
+}
+
+// Saves each search in place of any that has its id.
+pub fn save(edit store: Store, searches: Map<Id, QueryText>) {
+  var segments = store.open(store.manifest.segments), builder = Builder {}
+  for id in searches.keys().sorted() {
+    before = saved_text(edit segments, id)
+    text = searches[id].text
+    if before is none { store.manifest.search_count += 1 }
+    if before != text { builder.add_search(id, text) }
+  }
+
+  builder.seal(edit store)
+}
+
+pub fn remove(edit store: Store, ids: Set<Id>) {
+  var segments = store.open(store.manifest.segments), builder = Builder {}
+  for id in ids.keys().sorted() {
+    if saved_text(edit segments, id) is none { fail UnknownSearch { id } }
+    store.manifest.search_count -= 1
+    builder.add_removal(id)
+  }
+
+  builder.seal(edit store)
+}
+
+// Visits the searches in the order of their ids.
+pub fn each_search<E>(edit segments: [Table], visit: fn(Str, Filed) fails E) {
+  tables.each_merged<Row>(edit segments, row_prefix, (id, rows) => {
+    if rows.last() is some(:saved(filed)) { visit(id, filed) }
+  })
+}
+
+fn saved_text(edit segments: [Table], id: Str) -> Text? {
+  for edit segment in reverse segments {
+    match segment.get<Row>(row_prefix + id) {
+      some(:saved(filed)) => return filed.text
+      some(:removed) => return none
+      none => {}
+    }
+  }
+
+  none
+}
+
+fn parse_saved(text: Str) -> Query {
+  syntax.parse(text) catch _ { panic("only a QueryText is saved, and it parses") }
+}
+
+// Makes a segment from rows that are added in the order of their ids.
+type Builder {
+  writer: tables.Writer = tables.Writer(),
+  postings: Postings = Postings {},
+  row_count: Size = 0,
+}
+
+fn Builder.add_search(edit self, id: Str, text: Str) {
+  chosen = @postings.file(@row_count, parse_saved(text), Counts {})
+  @add_row(id, :saved(Filed { text, filed_under: chosen.map(term => term.key()) }))
+}
+
+fn Builder.add_removal(edit self, id: Str) { @add_row(id, :removed) }
+
+fn Builder.add_row(edit self, id: Str, row: Row) {
+  @writer.add(row_prefix + id, row)
+  @row_count += 1
+}
+
+// Adds the segment to the store as its newest, unless it's empty.
+fn Builder.seal(edit self, edit store: Store) {
+  if @row_count == 0 { return }
+
+  for term in @postings.lists.keys().sorted_by(each => each.key()) {
+    @writer.add(list_prefix + term.key(), Listed { positions: @postings.lists[term] })
+  }
+
+  file = store.seal(:segment, edit @writer)
+  store.manifest.segments.push(file)
+}
