@@ -2,6 +2,8 @@
 // holds nobody up.
 import io
 import system
+import ./feeds
+import ./matchers { Matcher, Tally }
 import ./profiles { Id }
 import ./segments { QueryText }
 import ./stores
@@ -61,6 +63,30 @@ pub fn list(folder: Path) {
   io.with_stdout(add => segments.each_search(edit opened, (id, filed) => {
     add("{id}\t{filed.text}\t{filed.filed_under.join(", ")}\n")
   }))
+}
+
+pub data RefusedProfiles { count: Size }
+
+pub RefusedProfiles is Shown {
+  fn text(self) -> LogLine { "lines that weren't profiles: {@count}" }
+}
+
+pub fn preview(folder: Path, file: Path?) {
+  var matcher = Matcher(), tally = Tally {}
+  stores.view(folder, store => matcher.follow(store))
+  refused = feeds.each_batch(
+    file,
+    batch => io.with_stdout(
+      add => for profile in batch {
+        matches = matcher.find(profile)
+        tally.add(matches)
+        for search_id in matches.search_ids { add("{profile.id}\t{search_id}\n") }
+      }
+    ),
+  )
+
+  Log.line("{tally}")
+  if refused > 0 { fail RefusedProfiles { count: refused } }
 }
 
 pub fn status(folder: Path) {

@@ -12,12 +12,13 @@ data Options {
 }
 
 type Command =
-  | init                        // make an empty store
-  | save(id: Id, query: Text)   // save a search, or replace the one with this id
+  | init  // make an empty store
+  | save(id: Id, query: Text)  // save a search, or replace the one with this id
   | load(file: cli.FileOrDash)  // save all the searches in a file, each a line of ID QUERY, or none
-  | remove(ids: Ids)            // remove searches
-  | list                        // print each search, and the terms that it's filed under
-  | status                      // show the store's files and totals
+  | remove(ids: Ids)  // remove searches
+  | list  // print each search, and the terms that it's filed under
+  | preview(profiles: cli.FileOrDash?)  // print what profiles match, and record nothing
+  | status  // show the store's files and totals
 
 type Ids = List<Id> where it.size > 0
 
@@ -34,6 +35,7 @@ fn run(options: Options) -> u8 {
     :load(file) => commands.load(folder, file.path())
     :remove(ids) => commands.remove(folder, ids)
     :list => commands.list(folder)
+    :preview(file) => commands.preview(folder, file?.path())
     :status => commands.status(folder)
   }
 
@@ -44,7 +46,8 @@ fn main() -> u8 {
   options = cli.read<Options>("standing") catch e { return cli.report(e) }
   run(options) catch e {
     code: u8 = match e {
-      commands.BadInput(_) | segments.UnknownSearch(_) => input_refused
+      commands.BadInput(_) | commands.RefusedProfiles(_) | segments.UnknownSearch(_) =>
+        input_refused
       else => file_failed
     }
 

@@ -82,3 +82,42 @@ test "whatever fails, searches are changed wholly or not at all" with scenarios 
     check_all_or_nothing(each("load more", "remove a b"), reads: ["list", "status"])
   })
 }
+
+const ada = `{"id":"ada","skills":["Go","Rust"],"salary":120000}` + "\n"
+const bob = `{"id":"bob","skills":["php","sql"]}` + "\n"
+const cy = `{"id":"cy","skills":[]}` + "\n"
+
+const some_searches = """
+  either go or rust
+  no-php not php
+  paid rust and salary 100000..120000
+  web php and sql
+  """
+
+test "preview prints the searches that each profile fits" with scenarios {
+  with_store(() => {
+    succeed("load -", some_searches)
+    expect run_command("preview", input: ada + bob + cy) == CommandResult {
+      stdout: "ada\teither\nada\tno-php\nada\tpaid\nbob\tweb\ncy\tno-php\n",
+      stderr: "profiles: 3, candidates: 6, matches: 5\n",
+    }
+  })
+}
+
+test "a search that was replaced or removed no longer matches" with scenarios {
+  with_store(() => {
+    succeed("load -", some_searches)
+    succeed("save either sql")
+    succeed("remove no-php")
+    expect output("preview", ada + bob + cy) == "ada\tpaid\nbob\teither\nbob\tweb\n"
+  })
+}
+
+test "a line that isn't a profile is reported, and the rest are matched" with scenarios {
+  with_store(() => {
+    succeed("save all 'not zig'")
+    outcome = run_command("preview", input: ada + "\n\{}\n" + cy.trim())
+    expect outcome.exit_code == 1 and outcome.stdout == "ada\tall\ncy\tall\n"
+    expect outcome.stderr.starts_with("standing: line 3: ")
+  })
+}

@@ -10,7 +10,7 @@ import ./queries { Query }
 import ./stores { Store }
 import ./syntax
 import ./tables { Table }
-import ./terms { Counts }
+import ./terms { Counts, Term }
 
 // The rows have to sort first, so that the nth row is at position n.
 const row_prefix = "s:"
@@ -68,6 +68,23 @@ pub fn each_search<E>(edit segments: [Table], visit: fn(Str, Filed) fails E) {
   tables.each_merged<Row>(edit segments, row_prefix, (id, rows) => {
     if rows.last() is some(:saved(filed)) { visit(id, filed) }
   })
+}
+
+// Returns the positions of the segment's searches that are filed under this term.
+pub fn listed_under(edit segment: Table, term: Term) -> List<Size> {
+  segment.get<Listed>(list_prefix + term.key())?.positions else []
+}
+
+// Reads the search at a listed position of the first segment. Returns none if one of the others,
+// which are newer, has a row for its id.
+pub fn current_search(edit segments: [Table], position: Size) -> (Id, Query)? {
+  key = segments[0].key_at(position)
+  for edit newer in segments[1..] {
+    if newer.find(key) is not none { return none }
+  }
+
+  :saved(filed) = segments[0].value_at<Row>(position) else panic("only saved rows are listed")
+  (Id(key[row_prefix.size..]), parse_saved(filed.text))
 }
 
 fn saved_text(edit segments: [Table], id: Str) -> Text? {

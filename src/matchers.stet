@@ -1,0 +1,85 @@
+// Matches profiles against a store's segments. A term's lists and their searches are read when a
+// profile first has that term, and are kept for later profiles.
+import ./postings { Postings }
+import ./profiles { Id, Profile }
+import ./queries { Query }
+import ./segments
+import ./stores { Store, TableFile }
+import ./tables { Table }
+import ./terms { Term }
+
+pub unique type Matcher {
+  files: List<TableFile> = [],
+  opened: List<Table> = [],
+
+  // What has been read so far. A search's number is its index in `ids` and `queries`.
+  postings: Postings = Postings {},
+  ids: List<Id> = [],
+  queries: List<Query> = [],
+
+  // By segment and position. A row that a newer segment has replaced or removed has no number.
+  numbers: Map<(Size, Size), Size?> = Map(),
+}
+
+// The ids are sorted.
+pub data Matches { search_ids: List<Id>, candidate_count: Size }
+
+pub fn Matcher.new() -> Matcher { Matcher {} }
+
+// Starts again if the store's segments aren't the ones that it has been reading.
+pub fn Matcher.follow(edit self, store: Store) {
+  files = store.manifest.segments
+  if @files != files { self = Matcher { files, opened: store.open(files) } }
+}
+
+pub fn Matcher.find(edit self, profile: Profile) -> Matches {
+  for term in terms.of_profile(profile) {
+    if not @postings.lists.has(term) { @read_lists(term) }
+  }
+
+  found = @postings.find_matches(@queries, profile)
+  Matches {
+    search_ids: found.numbers.map(number => @ids[number]).sorted(),
+    candidate_count: found.candidate_count,
+  }
+}
+
+fn Matcher.read_lists(edit self, term: Term) {
+  var list = List<Size>()
+  for segment in 0..@opened.size {
+    for position in segments.listed_under(edit @opened[segment], term) {
+      if @number_of(segment, position) is some(number) { list.push(number) }
+    }
+  }
+
+  @postings.lists[term] = list
+}
+
+fn Matcher.number_of(edit self, segment: Size, position: Size) -> Size? {
+  if @numbers.get((segment, position)) is some(known) { return known }
+
+  var number: Size? = none
+  if segments.current_search(edit @opened[segment..], position) is some((id, query)) {
+    number = @ids.size
+    @ids.push(id)
+    @queries.push(query)
+  }
+
+  @numbers[(segment, position)] = number
+  number
+}
+
+// The work that a run has done. Few candidates for each match means that the filing is good.
+pub data Tally { profiles: Size = 0, candidates: Size = 0, matches: Size = 0 }
+
+pub fn Tally.add(edit self, matches: Matches) {
+  @profiles += 1
+  @candidates += matches.candidate_count
+  @matches += matches.search_ids.size
+}
+
+pub Tally is Shown {
+  fn text(self) -> LogLine {
+    "profiles: {@profiles}, candidates: {@candidates}, matches: {@matches}"
+  }
+}
