@@ -3,8 +3,10 @@
 import io
 import system
 import ./feeds
+import ./match_log { Mark }
 import ./matchers { Matcher, Tally }
 import ./profiles { Id }
+import ./recording
 import ./segments { QueryText }
 import ./stores
 
@@ -89,8 +91,39 @@ pub fn preview(folder: Path, file: Path?) {
   if refused > 0 { fail RefusedProfiles { count: refused } }
 }
 
+pub fn record(folder: Path, file: Path?) {
+  var matcher = Matcher(), tally = Tally {}, new_count = 0
+
+  // This reports a missing store without waiting for input.
+  stores.view(folder, store => matcher.follow(store))
+  refused = feeds.each_batch(file, batch => {
+    (from, to) = stores.change(folder, (edit store) => {
+      recording.record(edit store, edit matcher, batch, edit tally)
+    })
+
+    new_count += to.match_count - from.match_count
+    print_matches(folder, from, to, after: from.match_count)
+  })
+
+  Log.line("{tally}, new: {new_count}")
+  if refused > 0 { fail RefusedProfiles { count: refused } }
+}
+
+pub fn log(folder: Path, after: Size) {
+  state = stores.view(folder, store => store.manifest.log)
+  print_matches(folder, state.mark_before(after), state.end, after)
+}
+
+fn print_matches(folder: Path, from: Mark, to: Mark, after: Size) {
+  io.with_stdout(add => match_log.each_match(folder, from, to, (number, profile_id, search_id) => {
+    if number > after { add("{number}\t{profile_id}\t{search_id}\n") }
+  }))
+}
+
 pub fn status(folder: Path) {
   manifest = stores.view(folder, store => store.manifest)
   Console.print("searches: {manifest.search_count}")
+  Console.print("profiles: {manifest.profile_count}")
+  Console.print("matches: {manifest.log.end.match_count}")
   Console.print("segments: {manifest.segments.size}")
 }

@@ -17,12 +17,19 @@ type Command =
   | load(file: cli.FileOrDash)  // save all the searches in a file, each a line of ID QUERY, or none
   | remove(ids: Ids)  // remove searches
   | list  // print each search, and the terms that it's filed under
+  | record(profiles: cli.FileOrDash?)  // match profiles, and log and print the pairs that are new
   | preview(profiles: cli.FileOrDash?)  // print what profiles match, and record nothing
+  | log(LogOptions)  // print the match log
   | status  // show the store's files and totals
+
+data LogOptions {
+  after: Size = 0,  // leave out the matches up to this number
+}
 
 type Ids = List<Id> where it.size > 0
 
 Options is cli.Cli { store as "-s --store DIR", command as "COMMAND" }
+LogOptions is cli.Cli { after as "--after NUMBER" }
 
 const input_refused = 1
 const file_failed = 3
@@ -35,7 +42,9 @@ fn run(options: Options) -> u8 {
     :load(file) => commands.load(folder, file.path())
     :remove(ids) => commands.remove(folder, ids)
     :list => commands.list(folder)
+    :record(file) => commands.record(folder, file?.path())
     :preview(file) => commands.preview(folder, file?.path())
+    :log(log) => commands.log(folder, log.after)
     :status => commands.status(folder)
   }
 

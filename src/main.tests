@@ -121,3 +121,44 @@ test "a line that isn't a profile is reported, and the rest are matched" with sc
     expect outcome.stderr.starts_with("standing: line 3: ")
   })
 }
+
+const first_matches = "1\tada\teither\n2\tada\tno-php\n3\tada\tpaid\n4\tbob\tweb\n"
+
+test "matches are numbered, printed and kept in the log" with scenarios {
+  with_store(() => {
+    succeed("load -", some_searches)
+    succeed("preview", cy)
+    expect output("log") == ""
+    expect run_command("record", input: ada + bob) == CommandResult {
+      stdout: first_matches,
+      stderr: "profiles: 2, candidates: 5, matches: 4, new: 4\n",
+    }
+
+    expect output("log") == first_matches
+    expect output("log --after 2") == "3\tada\tpaid\n4\tbob\tweb\n"
+    expect output("log --after 4") == ""
+  })
+}
+
+test "a profile that comes again gets only the pairs that are new" with scenarios {
+  with_store(() => {
+    succeed("load -", some_searches)
+    expect output("record", ada + bob + ada) == first_matches
+    expect output("record", bob + ada) == ""
+
+    succeed("remove paid")
+    succeed("load -", "paid go\nlate rust")
+    expect output("record", ada) == "5\tada\tlate\n"
+    expect output("record", `{"id":"bob","skills":["php","sql","go"]}`)
+      == "6\tbob\teither\n7\tbob\tpaid\n"
+    expect output("status").contains("profiles: 2\nmatches: 7\n")
+  })
+}
+
+test "whatever fails, a batch is recorded wholly or not at all, and never twice" with scenarios {
+  with_store(() => {
+    succeed("load -", some_searches)
+    succeed("record", each("", ada))
+    check_all_or_nothing("record", input: ada + bob + cy, reads: ["log", "status"])
+  })
+}

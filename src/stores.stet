@@ -7,6 +7,7 @@ import file_changes
 import file_trees
 import io
 import ./extents
+import ./match_log
 import ./tables { Seal, Table }
 
 pub type Kind = segment | ledger
@@ -17,6 +18,9 @@ pub data Manifest {
   next_number: Size = 1,
   segments: List<TableFile> = [],  // The oldest comes first.
   search_count: Size = 0,
+  ledgers: List<TableFile> = [],
+  profile_count: Size = 0,
+  log: match_log.State = match_log.State {},
 }
 
 pub Manifest is Bytes { is_saved = true }
@@ -115,7 +119,7 @@ pub fn Store.seal(edit self, kind: Kind, edit writer: tables.Writer) -> TableFil
 
 // Removes the tables that a merge has replaced, and whatever an unfinished change left behind.
 fn Store.remove_unused_files(self) {
-  in_use = @manifest.segments.map(file => file.name())
+  in_use = (@manifest.segments + @manifest.ledgers).map(file => file.name())
   for name in io.list_names(@folder) {
     if is_table_name(name) and not in_use.has(name) {
       io.remove("{@folder}/{name}", durable: false)
