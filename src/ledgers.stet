@@ -1,18 +1,27 @@
-// Ledgers are the sealed tables that remember profiles. Each has what one batch added: for each
-// profile, where its new records are in the match log.
+// Ledgers are the sealed tables that remember profiles. Each has what some batches added: where
+// each profile's records are in the match log, and how many of the new profiles had each term.
 import bytes { Bytes }
-import ./profiles { Id }
+import ./profiles { Id, Profile }
 import ./stores { Store }
 import ./tables { Table }
+import ./terms { Counts, Term }
 
 const profile_prefix = "p:"
+const count_prefix = "t:"
 
 // A profile that matched nothing has an entry with no offsets.
 data Records { offsets: List<Size> }
+data Count { profiles: Size }
+
 Records is Bytes { is_saved = true }
+Count is Bytes { is_saved = true }
 
 // The store's ledgers, and the additions that will be its next.
-pub unique type Ledger { sealed: List<Table>, added: Map<Id, List<Size>> = Map() }
+pub unique type Ledger {
+  sealed: List<Table>,
+  added: Map<Id, List<Size>> = Map(),
+  added_counts: Map<Text, Size> = Map(),  // By the term's key.
+}
 
 pub fn open(store: Store) -> Ledger { Ledger { sealed: store.open(store.manifest.ledgers) } }
 
@@ -27,7 +36,11 @@ pub fn Ledger.records_of(edit self, id: Id) -> List<Size>? {
   if parts.is_empty() { none } else { parts.flatten() }
 }
 
-pub fn Ledger.add_profile(edit self, id: Id) { @added[id] = [] }
+// This is only for a profile that's new, so that sending one again doesn't skew the counts.
+pub fn Ledger.add_profile(edit self, profile: Profile) {
+  @added[profile.id] = []
+  for term in terms.of_profile(profile) { @added_counts.get_or_insert(term.key(), 0) += 1 }
+}
 
 pub fn Ledger.add_record(edit self, id: Id, offset: Size) {
   @added.get_or_insert(id, []).push(offset)
@@ -42,6 +55,26 @@ pub fn Ledger.seal(self, edit store: Store) {
     writer.add(profile_prefix + id, Records { offsets: @added[id] })
   }
 
+  for key in @added_counts.keys().sorted() {
+    writer.add(count_prefix + key, Count { profiles: @added_counts[key] })
+  }
+
   file = store.seal(:ledger, edit writer)
   store.manifest.ledgers.push(file)
+}
+
+// The store's newest counts, for the terms that have been looked up.
+pub unique type Census { sealed: List<Table>, pub readonly counts: Counts = Counts {} }
+
+pub fn Census.new(store: Store) -> Census { Census { sealed: store.open(store.manifest.ledgers) } }
+
+pub fn Census.look_up(edit self, term: Term) {
+  if @counts.profiles_with.has(term) { return }
+
+  var total: Size = 0
+  for edit table in @sealed {
+    if table.get<Count>(count_prefix + term.key()) is some(count) { total += count.profiles }
+  }
+
+  @counts.profiles_with[term] = total
 }

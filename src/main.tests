@@ -162,3 +162,20 @@ test "whatever fails, a batch is recorded wholly or not at all, and never twice"
     check_all_or_nothing("record", input: ada + bob + cy, reads: ["log", "status"])
   })
 }
+
+fn profile(id: Str, skills: Str) -> Text {
+  "\{\"id\":\"{id}\",\"skills\":[{skills.words().map(skill => "\"{skill}\"").join(",")}]}\n"
+}
+
+test "a search is filed under the term that the fewest profiles have had" with scenarios {
+  with_store(() => {
+    succeed("record", profile("a", "sql go") + profile("b", "sql zig zig zig"))
+    succeed("record", profile("c", "sql go") + profile("b", "zig").repeat(3))
+    succeed("record", ada)
+    succeed("load -", "x sql and go and zig\ny salary 120000..120001 and not (not java)")
+    expect output("list")
+      == "x\tsql and go and zig\tskill:zig\ny\tsalary 120000..120001 and not (not java)\tskill:java\n"
+    expect run_command("preview", input: profile("d", "sql go")).stderr
+      == "profiles: 1, candidates: 0, matches: 0\n"
+  })
+}

@@ -22,7 +22,7 @@ pub fn record(
     if ledger.records_of(profile.id) is some(offsets) {
       for at in offsets { recorded.extend(log.searches_at(at, profile.id)) }
     } else {
-      ledger.add_profile(profile.id)
+      ledger.add_profile(profile)
       store.manifest.profile_count += 1
     }
 

@@ -4,13 +4,15 @@
 // list names searches by their rows' positions. Of the rows for one id, the newest segment's
 // counts.
 import bytes { Bytes }
+import ./filing
+import ./ledgers { Census }
 import ./postings { Postings }
 import ./profiles { Id }
 import ./queries { Query }
 import ./stores { Store }
 import ./syntax
 import ./tables { Table }
-import ./terms { Counts, Term }
+import ./terms { Term }
 
 // The rows have to sort first, so that the nth row is at position n.
 const row_prefix = "s:"
@@ -41,7 +43,7 @@ pub UnknownSearch is Shown {
 
 // Saves each search in place of any that has its id.
 pub fn save(edit store: Store, searches: Map<Id, QueryText>) {
-  var segments = store.open(store.manifest.segments), builder = Builder {}
+  var segments = store.open(store.manifest.segments), builder = Builder { census: Census(store) }
   for id in searches.keys().sorted() {
     before = saved_text(edit segments, id)
     text = searches[id].text
@@ -53,7 +55,7 @@ pub fn save(edit store: Store, searches: Map<Id, QueryText>) {
 }
 
 pub fn remove(edit store: Store, ids: Set<Id>) {
-  var segments = store.open(store.manifest.segments), builder = Builder {}
+  var segments = store.open(store.manifest.segments), builder = Builder { census: Census(store) }
   for id in ids.keys().sorted() {
     if saved_text(edit segments, id) is none { fail UnknownSearch { id } }
     store.manifest.search_count -= 1
@@ -104,14 +106,17 @@ fn parse_saved(text: Str) -> Query {
 }
 
 // Makes a segment from rows that are added in the order of their ids.
-type Builder {
+unique type Builder {
+  census: Census,
   writer: tables.Writer = tables.Writer(),
   postings: Postings = Postings {},
   row_count: Size = 0,
 }
 
 fn Builder.add_search(edit self, id: Str, text: Str) {
-  chosen = @postings.file(@row_count, parse_saved(text), Counts {})
+  query = parse_saved(text)
+  for term in filing.terms_to_count(query) { @census.look_up(term) }
+  chosen = @postings.file(@row_count, query, @census.counts)
   @add_row(id, :saved(Filed { text, filed_under: chosen.map(term => term.key()) }))
 }
 
