@@ -5,10 +5,11 @@ import system
 import ./feeds
 import ./match_log { Mark }
 import ./matchers { Matcher, Tally }
+import ./merging
 import ./profiles { Id }
 import ./recording
 import ./segments { QueryText }
-import ./stores
+import ./stores { Store }
 
 pub data BadInput { line_number: Size?, message: Text }
 
@@ -19,11 +20,19 @@ pub BadInput is Shown {
   }
 }
 
+fn change_and_merge<R, E>(folder: Path, make_change: fn(edit Store) -> R fails E) -> R {
+  stores.change(folder, (edit store) => {
+    outcome = make_change(edit store)
+    merging.merge_small_tables(edit store)
+    outcome
+  })
+}
+
 pub fn init(folder: Path) { stores.create(folder) }
 
 pub fn save(folder: Path, id: Id, query: Str) {
   searches = Map<Id, QueryText>.of_pairs([(id, read_query(query, none))])
-  stores.change(folder, (edit store) => segments.save(edit store, searches))
+  change_and_merge(folder, (edit store) => segments.save(edit store, searches))
 }
 
 pub fn load(folder: Path, file: Path?) {
@@ -42,7 +51,7 @@ pub fn load(folder: Path, file: Path?) {
     searches[id] = read_query(query, line_number)
   })
 
-  stores.change(folder, (edit store) => segments.save(edit store, searches))
+  change_and_merge(folder, (edit store) => segments.save(edit store, searches))
 }
 
 fn split_first_word(text: Str) -> (Str, Str) {
@@ -57,7 +66,7 @@ fn read_query(text: Str, line_number: Size?) -> QueryText {
 }
 
 pub fn remove(folder: Path, ids: [Id]) {
-  stores.change(folder, (edit store) => segments.remove(edit store, Set.of(ids)))
+  change_and_merge(folder, (edit store) => segments.remove(edit store, Set.of(ids)))
 }
 
 pub fn list(folder: Path) {
@@ -97,7 +106,7 @@ pub fn record(folder: Path, file: Path?) {
   // This reports a missing store without waiting for input.
   stores.view(folder, store => matcher.follow(store))
   refused = feeds.each_batch(file, batch => {
-    (from, to) = stores.change(folder, (edit store) => {
+    (from, to) = change_and_merge(folder, (edit store) => {
       recording.record(edit store, edit matcher, batch, edit tally)
     })
 
@@ -120,10 +129,21 @@ fn print_matches(folder: Path, from: Mark, to: Mark, after: Size) {
   }))
 }
 
+pub fn merge(folder: Path) {
+  stores.change(folder, (edit store) => merging.merge_everything(edit store))
+}
+
 pub fn status(folder: Path) {
   manifest = stores.view(folder, store => store.manifest)
   Console.print("searches: {manifest.search_count}")
   Console.print("profiles: {manifest.profile_count}")
   Console.print("matches: {manifest.log.end.match_count}")
   Console.print("segments: {manifest.segments.size}")
+  for file in manifest.segments {
+    counted = file.profile_count.with_noun("profile", "profiles")
+    Console.print("  {file.name()}: {file.size()} bytes, filed by the counts of {counted}")
+  }
+
+  Console.print("ledgers: {manifest.ledgers.size}")
+  for file in manifest.ledgers { Console.print("  {file.name()}: {file.size()} bytes") }
 }

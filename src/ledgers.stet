@@ -63,6 +63,22 @@ pub fn Ledger.seal(self, edit store: Store) {
   store.manifest.ledgers.push(file)
 }
 
+// Replaces the ledgers from `first` on with one.
+pub fn merge(edit store: Store, first: Size) {
+  replaced = store.manifest.ledgers.split_off(first)
+  var opened = store.open(replaced), writer = tables.Writer()
+  tables.each_merged<Records>(edit opened, profile_prefix, (id, parts) => {
+    writer.add(profile_prefix + id, Records { offsets: parts.flat_map(part => part.offsets) })
+  })
+
+  tables.each_merged<Count>(edit opened, count_prefix, (key, parts) => {
+    writer.add(count_prefix + key, Count { profiles: parts.sum(part => part.profiles) })
+  })
+
+  file = store.seal(:ledger, edit writer)
+  store.manifest.ledgers.push(file)
+}
+
 // The store's newest counts, for the terms that have been looked up.
 pub unique type Census { sealed: List<Table>, pub readonly counts: Counts = Counts {} }
 

@@ -20,6 +20,7 @@ type Command =
   | record(profiles: cli.FileOrDash?)  // match profiles, and log and print the pairs that are new
   | preview(profiles: cli.FileOrDash?)  // print what profiles match, and record nothing
   | log(LogOptions)  // print the match log
+  | merge  // merge all the segments, and file every search by the newest counts
   | status  // show the store's files and totals
 
 data LogOptions {
@@ -45,6 +46,7 @@ fn run(options: Options) -> u8 {
     :record(file) => commands.record(folder, file?.path())
     :preview(file) => commands.preview(folder, file?.path())
     :log(log) => commands.log(folder, log.after)
+    :merge => commands.merge(folder)
     :status => commands.status(folder)
   }
 

@@ -104,11 +104,19 @@ test "preview prints the searches that each profile fits" with scenarios {
   })
 }
 
+// These match nobody. They make a segment so large that small ones aren't merged into it.
+fn ballast() -> Text { List.filled_by(30, i => "ballast-{i} cobol\n").join("") }
+
 test "a search that was replaced or removed no longer matches" with scenarios {
   with_store(() => {
-    succeed("load -", some_searches)
-    succeed("save either sql")
+    succeed("load -", ballast() + some_searches)
     succeed("remove no-php")
+    succeed("save either sql")
+    expect output("status").contains("segments: 2\n")
+    expect output("preview", ada + bob + cy) == "ada\tpaid\nbob\teither\nbob\tweb\n"
+
+    succeed("merge")
+    expect output("status").contains("segments: 1\n")
     expect output("preview", ada + bob + cy) == "ada\tpaid\nbob\teither\nbob\tweb\n"
   })
 }
@@ -177,5 +185,43 @@ test "a search is filed under the term that the fewest profiles have had" with s
       == "x\tsql and go and zig\tskill:zig\ny\tsalary 120000..120001 and not (not java)\tskill:java\n"
     expect run_command("preview", input: profile("d", "sql go")).stderr
       == "profiles: 1, candidates: 0, matches: 0\n"
+  })
+}
+
+test "a merge files searches again, by the newest counts" with scenarios {
+  with_store(() => {
+    succeed("save x 'sql and go'")
+    succeed("record", profile("a", "sql"))
+    expect output("list") == "x\tsql and go\tskill:sql\n"
+
+    succeed("merge")
+    expect output("list") == "x\tsql and go\tskill:go\n"
+    expect read_file("standing-store/segment-000001") is none
+
+    // So does a merge that a save sets off.
+    succeed("record", profile("b", "go"))
+    succeed("record", profile("c", "go"))
+    succeed("save y 'zig and rust'")
+    expect output("list") == "x\tsql and go\tskill:sql\ny\tzig and rust\tskill:zig\n"
+  })
+}
+
+test "a merge of nothing but removed searches leaves no segment" with scenarios {
+  with_store(() => {
+    succeed("merge")
+    succeed("save x go")
+    succeed("remove x")
+    succeed("merge")
+    expect output("status").contains("segments: 0\n")
+  })
+}
+
+test "whatever fails, a merge loses nothing" with scenarios {
+  with_store(() => {
+    succeed("load -", ballast() + some_searches)
+    succeed("remove web")
+    succeed("record", ada + bob)
+    write_file("profiles", ada + bob + cy)
+    check_all_or_nothing("merge", reads: ["list", "log", "preview profiles"])
   })
 }

@@ -65,6 +65,20 @@ pub fn remove(edit store: Store, ids: Set<Id>) {
   builder.seal(edit store)
 }
 
+// Replaces the segments from `first` on with one, whose searches are filed by the newest counts.
+pub fn merge(edit store: Store, first: Size) {
+  replaced = store.manifest.segments.split_off(first)
+  var opened = store.open(replaced), builder = Builder { census: Census(store) }
+  tables.each_merged<Row>(edit opened, row_prefix, (id, rows) => match rows[rows.size - 1] {
+    :saved(filed) => builder.add_search(id, filed.text)
+
+    // A removal has to stay as long as an older segment may have the search.
+    :removed => if first > 0 { builder.add_removal(id) }
+  })
+
+  builder.seal(edit store)
+}
+
 // Visits the searches in the order of their ids.
 pub fn each_search<E>(edit segments: [Table], visit: fn(Str, Filed) fails E) {
   tables.each_merged<Row>(edit segments, row_prefix, (id, rows) => {

@@ -12,7 +12,8 @@ import ./tables { Seal, Table }
 
 pub type Kind = segment | ledger
 
-pub data TableFile { kind: Kind, number: Size, seal: Seal }
+// `profile_count` is the store's when the file was sealed, which says how fresh its filing is.
+pub data TableFile { kind: Kind, number: Size, seal: Seal, profile_count: Size }
 
 pub data Manifest {
   next_number: Size = 1,
@@ -101,6 +102,8 @@ fn file_name(kind: Kind, number: Size) -> Text { "{kind.name}-{number.zero_pad(6
 
 pub fn TableFile.name(self) -> Text { file_name(@kind, @number) }
 
+pub fn TableFile.size(self) -> Size { @seal.directory.end() }
+
 fn is_table_name(name: Str) -> Bool {
   (kind, some(digits)) = name.cut('-') else return false
   Kind.from_name(kind) is not none and digits.parse_digits(10) is not none
@@ -114,7 +117,8 @@ pub fn Store.open(self, files: [TableFile]) -> List<Table> {
 pub fn Store.seal(edit self, kind: Kind, edit writer: tables.Writer) -> TableFile {
   number = @manifest.next_number
   @manifest.next_number += 1
-  TableFile { kind, number, seal: writer.seal("{@folder}/{file_name(kind, number)}") }
+  seal = writer.seal("{@folder}/{file_name(kind, number)}")
+  TableFile { kind, number, seal, profile_count: @manifest.profile_count }
 }
 
 // Removes the tables that a merge has replaced, and whatever an unfinished change left behind.
