@@ -1,5 +1,11 @@
 // These tests run the real main on a simulated machine.
-import server/scenarios { CommandResult, check_all_or_nothing, read_file, run_command, write_file }
+import tasks
+import server/scenarios {
+  CommandResult, becomes_true, check_all_or_nothing, check_concurrent, power_loss, read_file,
+  read_file_bytes, remove_file, run_command, start_command, write_file,
+}
+import ./model { Model, Step }
+import ./samples { Person }
 
 fn with_machine(scene: fn()) { scenarios.run(main, autostart: false, scene) }
 
@@ -223,5 +229,129 @@ test "whatever fails, a merge loses nothing" with scenarios {
     succeed("record", ada + bob)
     write_file("profiles", ada + bob + cy)
     check_all_or_nothing("merge", reads: ["list", "log", "preview profiles"])
+  })
+}
+
+fn take_step(edit model: Model, step: Step) {
+  match step {
+    :save(id, wish) => {
+      succeed("save {id.name} '{wish.text()}'")
+      model.wishes[id] = wish
+    }
+    :remove(id) => {
+      expected = if model.wishes.swap_remove(id) is none { 1 } else { 0 }
+      expect run_command("remove {id.name}").exit_code == expected
+    }
+    :record(people) => {
+      before = model.pairs.size
+      for (id, person) in people { model.record(id, person) }
+      input = people.map(((id, person)) => person.json(id.name)).join("\n")
+      expect output("record", input) == model.log(after: before)
+    }
+    :merge => succeed("merge")
+    :power_cut => power_loss()
+  }
+}
+
+test "the store agrees with a plain model" (steps: List<Step>, has_ballast: Bool, visitor: Person)
+    with scenarios {
+  set_time_limit(120s)
+  with_store(() => {
+    if has_ballast { succeed("load -", ballast()) }
+    var model = Model {}
+    for step in steps {
+      take_step(edit model, step)
+      expect output("preview", visitor.json("v"))
+        == model.matches(visitor).map(id => "v\t{id.name}\n").join("")
+    }
+
+    expect output("log") == model.log(after: 0)
+  })
+}
+
+test "after any failure, sending the profiles again records each pair just once" with scenarios {
+  with_store(() => {
+    succeed("load -", some_searches)
+    printed =
+      simulate(() => [ada, ada + bob].map(input => run_command("record", input: input).stdout))
+    power_loss()
+
+    // Whatever was printed is still there.
+    kept = output("log")
+    for text in printed { expect text.lines().all(line => kept.contains(line)) }
+
+    succeed("record", ada + bob)
+    power_loss()
+    expect output("log") == first_matches
+  })
+}
+
+table Concurrent | arguments: Str {
+  save           | "save web go"
+  remove         | "remove paid"
+  record         | "record profiles"
+  merge          | "merge"
+  preview        | "preview profiles"
+  list           | "list"
+  log            | "log"
+}
+
+test "two commands at once act as if one ran after the other" (
+  first: Concurrent,
+  second: Concurrent,
+) with scenarios {
+  set_time_limit(120s)
+  with_store(() => {
+    succeed("load -", some_searches)
+    succeed("record", cy)
+    write_file("profiles", ada + bob)
+    check_concurrent(first.arguments, second.arguments, reads: ["list", "log", "status"])
+  })
+}
+
+test "several runs that send the same profiles record each pair once between them" with scenarios {
+  with_store(() => {
+    succeed("load -", some_searches)
+    printed = simulate(only: [], () => tasks.map_index(3, _ => output("record", ada + bob)))
+    expect printed.join("") == first_matches and output("log") == first_matches
+  })
+}
+
+test "a run that stays open answers each profile, and follows changes to the searches"
+    with scenarios {
+  with_store(() => {
+    succeed("save old go")
+    process = start_command("record")
+    process.type_text(ada)
+    expect becomes_true(1s, () => process.stdout() == "1\tada\told\n")
+
+    succeed("save new php")
+    succeed("remove old")
+    succeed("merge")
+    process.type_text(profile("dee", "go php"))
+    process.close_input()
+    expect process.wait_for_exit(1s) == 0
+    expect process.stdout() == "1\tada\told\n2\tdee\tnew\n"
+  })
+}
+
+test "a file that's damaged or missing stops a recording, and nothing is written over"
+    with scenarios {
+  with_store(() => {
+    succeed("load -", some_searches)
+    succeed("record", ada + bob)
+    path = "standing-store/" + each("manifest", "segment-000001", "ledger-000002", "matches")
+    sound = read_file_bytes(path) else panic("the store has this file")
+    match each(0..4) {
+      0 => remove_file(path)
+      1 => write_file(path, [])
+      2 => write_file(path, sound[..sound.size - 1])
+      else => write_file(path, sound.map(_ => u8(0)))
+    }
+
+    expect run_command("record", input: ada + bob) is CommandResult { exit_code: 3, stdout: "", .. }
+    _ = run_command("init")
+    write_file(path, sound)
+    expect output("record", ada + bob) == "" and output("log") == first_matches
   })
 }
