@@ -1,8 +1,10 @@
 // Each command's input and output. Nothing is printed while the store is locked, so a slow reader
 // holds nobody up.
 import io
+import random
 import system
 import ./feeds
+import ./made_up
 import ./match_log { Mark }
 import ./matchers { Matcher, Tally }
 import ./merging
@@ -146,4 +148,19 @@ pub fn status(folder: Path) {
 
   Console.print("ledgers: {manifest.ledgers.size}")
   for file in manifest.ledgers { Console.print("  {file.name()}: {file.size()} bytes") }
+}
+
+pub type Invented = searches | profiles
+
+// The ids include the seed, so that lines from different seeds can go in one store.
+pub fn invent(kind: Invented, count: Size, seed: Size) {
+  var rng = random.stream(seed, Int(kind))
+  io.with_stdout(
+    add => for number in 1..=count {
+      add(match kind {
+        :searches => made_up.search(edit rng, "s{seed}-{number}") + "\n"
+        :profiles => made_up.profile(edit rng, "p{seed}-{number}") + "\n"
+      })
+    }
+  )
 }

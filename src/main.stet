@@ -22,9 +22,15 @@ type Command =
   | log(LogOptions)  // print the match log
   | merge  // merge all the segments, and file every search by the newest counts
   | status  // show the store's files and totals
+  // print made-up searches or profiles
+  | invent(kind: commands.Invented, count: Size, InventOptions)
 
 data LogOptions {
   after: Size = 0,  // leave out the matches up to this number
+}
+
+data InventOptions {
+  seed: Size = 1,  // another seed gives other lines, with other ids
 }
 
 type Ids = List<Id> where it.size > 0
@@ -48,6 +54,7 @@ fn run(options: Options) -> u8 {
     :log(log) => commands.log(folder, log.after)
     :merge => commands.merge(folder)
     :status => commands.status(folder)
+    :invent(kind, count, invent) => commands.invent(kind, count, invent.seed)
   }
 
   0

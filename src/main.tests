@@ -355,3 +355,13 @@ test "a file that's damaged or missing stops a recording, and nothing is written
     expect output("record", ada + bob) == "" and output("log") == first_matches
   })
 }
+
+test "made-up searches and profiles are valid, repeatable, and sometimes match" with scenarios {
+  with_store(() => {
+    searches = output("invent searches 100")
+    expect searches.lines().size == 100 and searches == output("invent searches 100 --seed 1")
+    succeed("load -", searches + output("invent searches 100 --seed 2"))
+    expect output("record", output("invent profiles 30")) != ""
+    expect output("status").starts_with("searches: 200\nprofiles: 30\n")
+  })
+}
