@@ -1,6 +1,26 @@
 #!/bin/sh
-# Tries the built program, $PROGRAM, on real files.
+# Tries the built program, $PROGRAM, on real files: README.md's example, and very long lines.
 set -eu
 
 "$PROGRAM" init
-"$PROGRAM" status | grep -qx 'segments: 0'
+"$PROGRAM" save backend 'sql and (rust or go) and salary 90000..140000'
+"$PROGRAM" save no-php 'not php'
+echo '{"id":"ada","skills":["SQL","Rust"],"salary":120000}' > ada.jsonl
+printf '1\tada\tbackend\n2\tada\tno-php\n' > expected
+"$PROGRAM" record ada.jsonl > out
+diff expected out
+"$PROGRAM" record ada.jsonl > out
+test ! -s out
+"$PROGRAM" log > out
+diff expected out
+
+# Searches with 100,000 alternatives or requirements, and a profile with 100,000 skills.
+{
+  echo "any $(seq -s ' or ' 100000)"
+  echo "all $(seq -s ' and ' 100000)"
+  echo "too-many $(seq -s ' and ' 100001)"
+} | "$PROGRAM" load -
+echo "{\"id\":\"max\",\"skills\":[\"$(seq -s '","' 100000)\"]}" | "$PROGRAM" record > out
+printf '3\tmax\tall\n4\tmax\tany\n5\tmax\tno-php\n' | diff - out
+"$PROGRAM" merge
+"$PROGRAM" list | cut -f 1,3 | grep -qx "$(printf 'too-many\tskill:100001')"
