@@ -212,6 +212,19 @@ test "a merge files searches again, by the newest counts" with scenarios {
   })
 }
 
+test "a merge remembers every record of a profile that came several times" with scenarios {
+  with_store(() => {
+    for id in ["x", "y", "z"] {
+      succeed("save {id} go")
+      succeed("record", ada + ada)
+    }
+
+    succeed("merge")
+    expect output("record", ada) == ""
+    expect output("log") == "1\tada\tx\n2\tada\ty\n3\tada\tz\n"
+  })
+}
+
 test "a merge of nothing but removed searches leaves no segment" with scenarios {
   with_store(() => {
     succeed("merge")
