@@ -17,3 +17,26 @@
 4. A search or a match that has been acknowledged is never lost, and a removed search never returns.
 5. A damaged file is reported. It's never taken for an empty one, or for other data.
 6. Commands that run at the same time don't lose or repeat each other's work.
+
+## Other rules that a user would notice
+- An id is one word with no control characters, and its case counts. Skills and keywords ignore case,
+  and skills also ignore extra spaces. A query can't name a skill that has a double quote in it.
+- A profile needs `id` and `skills`, and may have a whole `salary` of 0 or more. Any other field is
+  refused. A profile with no salary is in no range, so it fits `not salary 0..`.
+- A line that isn't a profile is reported and skipped. The rest are matched, and the exit code is 1.
+- Parentheses and `not` can nest 100 deep.
+- A search isn't matched against earlier profiles, unless they're sent again.
+- A profile adds to the counts once, with the terms that it first came with.
+- The terms are skills, salary bands of 10,000, and `everyone`. A range counts as its bands if it
+  touches at most 8. A search that needs no term is filed under `everyone`.
+- Of the parts joined by `and`, the one whose terms have the lowest total count is chosen. A tie goes
+  to fewer terms, and then to the first written. An `or` takes the choices of all its parts.
+- A search keeps its filing until its segment is merged. Only changes to the searches and `merge` do
+  that, so run `merge` after the first profiles have come in. Saving the same text again does nothing.
+- `record` prints a match only once it's durable. A crash can come in between, so the log may have
+  matches that were never printed. A profile's new matches are in the order of the searches' ids.
+- `record` commits what has arrived, a buffer at a time, and other commands wait for that batch. Each
+  batch sees the searches as they are then. `preview` uses those that were saved when it started.
+- After exit code 3, the change or the last batch may or may not have been made. Repeating it is safe.
+- `load` refuses a file that has an id twice, and `remove` refuses an id that isn't saved.
+- `init` leaves a store alone, and refuses any other folder that isn't empty.
