@@ -1,5 +1,6 @@
 // Reads a stream of profiles in batches.
 import io
+import system
 import ./profiles { Profile }
 
 // A batch is the profiles that have arrived so far, up to a buffer's worth. So a file takes few
@@ -14,7 +15,9 @@ pub fn each_batch<E>(file: Path?, handle: fn([Profile]) fails E) -> Size {
     line_number += 1
     if not line.trim().is_empty() {
       batch.push(profiles.parse(line)) catch e {
-        Log.line("standing: line {line_number}: {e}")
+        // The JSON reader was given one line, so its own line number is always 1.
+        reason = "{e}".replace("line 1: ", "")
+        Log.line("standing: line {line_number}: {system.unquoted_line(reason)}")
         refused += 1
       }
     }

@@ -133,6 +133,8 @@ test "a line that isn't a profile is reported, and the rest are matched" with sc
     outcome = run_command("preview", input: ada + "\n\{}\n" + cy.trim())
     expect outcome.exit_code == 1 and outcome.stdout == "ada\tall\ncy\tall\n"
     expect outcome.stderr.starts_with("standing: line 3: ")
+    expect run_command("preview", input: cy + `{"id":"a","skills":[],"x":1}`).stderr.lines()[0]
+      == "standing: line 2: the name at column 23 isn't allowed here"
   })
 }
 
