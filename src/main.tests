@@ -1,4 +1,5 @@
 // These tests run the real main on a simulated machine.
+import random
 import tasks
 import server/scenarios {
   CommandResult, becomes_true, check_all_or_nothing, check_concurrent, power_loss, read_file,
@@ -196,6 +197,36 @@ test "a search is filed under the term that the fewest profiles have had" with s
   })
 }
 
+// Leaves two ledgers. In all, 4 profiles have had go, 5 sql and 6 rust, but the older ledger has
+// fewest with sql, and the newer fewest with rust.
+fn record_two_ledgers() {
+  older = ["go rust", "go rust", "rust", "rust", "rust sql"] + List.filled(30, "")
+  succeed("record", List.filled_by(older.size, i => profile("old-{i}", older[i])).join(""))
+  newer = ["go sql", "go sql", "sql", "sql rust"]
+  succeed("record", List.filled_by(newer.size, i => profile("new-{i}", newer[i])).join(""))
+  expect output("status").contains("ledgers: 2\n")
+}
+
+test "a term's count is the total of every ledger's, before and after they merge" with scenarios {
+  with_store(() => {
+    record_two_ledgers()
+    succeed("save x 'rust and sql and go'")
+    expect output("list") == "x\trust and sql and go\tskill:go\n"
+
+    succeed("merge")
+    expect output("status").contains("ledgers: 1\n")
+    expect output("list") == "x\trust and sql and go\tskill:go\n"
+  })
+}
+
+test "a skill that's required by way of two exclusions is counted too" with scenarios {
+  with_store(() => {
+    succeed("record", profile("a", "sql zig") + profile("b", "sql"))
+    succeed("save x 'not (not sql or not zig)'")
+    expect output("list") == "x\tnot (not sql or not zig)\tskill:zig\n"
+  })
+}
+
 test "a merge files searches again, by the newest counts" with scenarios {
   with_store(() => {
     succeed("save x 'sql and go'")
@@ -251,10 +282,10 @@ fn take_step(edit model: Model, step: Step) {
   match step {
     :save(id, wish) => {
       succeed("save {id.name} '{wish.text()}'")
-      model.wishes[id] = wish
+      model.save(id, wish)
     }
     :remove(id) => {
-      expected = if model.wishes.swap_remove(id) is none { 1 } else { 0 }
+      expected = if model.searches.swap_remove(id) is none { 1 } else { 0 }
       expect run_command("remove {id.name}").exit_code == expected
     }
     :record(people) => {
@@ -263,25 +294,65 @@ fn take_step(edit model: Model, step: Step) {
       input = people.map(((id, person)) => person.json(id.name)).join("\n")
       expect output("record", input) == model.log(after: before)
     }
-    :merge => succeed("merge")
+    :merge => {
+      succeed("merge")
+      for _, edit search in model.searches { search.segment = none }
+    }
     :power_cut => power_loss()
   }
+}
+
+fn check_against(edit model: Model, visitor: Person, ballast_count: Int) {
+  status = output("status")
+  expect status.starts_with(
+    "searches: {model.searches.size + ballast_count}\nprofiles: {model.counted.size}\n"
+      + "matches: {model.pairs.size}\n"
+  )
+
+  model.follow(status.words().filter(word => word.starts_with("segment-")).map(word => "{word}"))
+  listed = output("list").lines().filter(line => not line.starts_with("ballast-"))
+  expect listed == model.list().lines()
+
+  // The number of candidates shows that the lists have what `list` says that they have.
+  matches = model.matches(visitor)
+  expect run_command("preview", input: visitor.json("v")) == CommandResult {
+    stdout: matches.map(id => "v\t{id.name}\n").join(""),
+    stderr: "profiles: 1, candidates: {model.candidate_count(visitor)}, matches: {matches.size}\n",
+  }
+}
+
+// With ballast, the steps leave several segments and ledgers, and merge only the newer ones.
+fn run_with_model(steps: [Step], has_ballast: Bool, visitor: Person) {
+  with_store(() => {
+    var model = Model {}
+    if has_ballast {
+      succeed("load -", ballast())
+      model.counted = [Person { skills: [:go, :sql], pay: :on_band }, visitor]
+        + List.filled(30, Person { skills: [], pay: none })
+      succeed("record", List.filled_by(32, i => model.counted[i].json("early-{i}")).join("\n"))
+    }
+
+    for step in steps {
+      take_step(edit model, step)
+      check_against(edit model, visitor, ballast_count: if has_ballast { 30 } else { 0 })
+    }
+
+    expect output("log") == model.log(after: 0)
+  })
 }
 
 test "the store agrees with a plain model" (steps: List<Step>, has_ballast: Bool, visitor: Person)
     with scenarios {
   set_time_limit(120s)
-  with_store(() => {
-    if has_ballast { succeed("load -", ballast()) }
-    var model = Model {}
-    for step in steps {
-      take_step(edit model, step)
-      expect output("preview", visitor.json("v"))
-        == model.matches(visitor).map(id => "v\t{id.name}\n").join("")
-    }
+  run_with_model(steps, has_ballast, visitor)
+}
 
-    expect output("log") == model.log(after: 0)
-  })
+// Generated runs are short, and their searches seldom have a close choice of terms.
+test "the store agrees with the model over a long run" with scenarios {
+  set_time_limit(120s)
+  var rng = random.new(each(0..4))
+  steps = List.filled_by(40, _ => model.draw_step(edit rng))
+  run_with_model(steps, has_ballast: each(false, true), visitor: samples.draw_person(edit rng))
 }
 
 test "after any failure, sending the profiles again records each pair just once" with scenarios {

@@ -1,8 +1,9 @@
 // A plain model of the whole store, which tests every search and keeps every pair in a list.
-import ./samples { Person, Wish }
+import random { Rng }
+import ./samples { Person, Wish, draw_person, draw_wish, pick }
 
 pub type SearchId = s1 | s2 | s3 | s4
-pub type ProfileId = ann | bo | cy
+pub type ProfileId = ann | bo | cy | dee | eli
 
 pub type Step =
   | save(SearchId, Wish)
@@ -11,14 +12,62 @@ pub type Step =
   | merge
   | power_cut
 
-pub data Model { wishes: Map<SearchId, Wish> = Map(), pairs: List<(ProfileId, SearchId)> = [] }
+pub fn draw_step(edit rng: Rng) -> Step {
+  match rng.below(12) {
+    0..=4 => :save(pick(edit rng, SearchId.all), draw_wish(edit rng, depth: rng.between(1, 3)))
+    5..=8 => :record([(pick(edit rng, ProfileId.all), draw_person(edit rng))])
+    9 => :remove(pick(edit rng, SearchId.all))
+    10 => :merge
+    else => :power_cut
+  }
+}
+
+// `segment` is the name of the file that the search was last written to.
+pub data Search { wish: Wish, filed_under: List<Text>, segment: Text? }
+
+pub data Model {
+  searches: Map<SearchId, Search> = Map(),
+  pairs: List<(ProfileId, SearchId)> = [],
+  seen: Set<ProfileId> = Set(),
+  counted: List<Person> = [],
+}
+
+pub fn Model.save(edit self, id: SearchId, wish: Wish) {
+  if @searches.get(id) is some(saved) and saved.wish.text() == wish.text() { return }
+  @searches[id] = Search { wish, filed_under: [], segment: none }
+}
+
+// The model doesn't decide when segments merge, so it's told which ones the store has now. A search
+// whose segment isn't among them has just been written to the newest, by the newest counts.
+pub fn Model.follow(edit self, segments: [Text]) {
+  for _, edit search in @searches {
+    if search.segment is some(name) and segments.has(name) { continue }
+    search.filed_under = search.wish.filing(@counted)
+    search.segment = segments.last()
+  }
+}
 
 pub fn Model.matches(self, person: Person) -> List<SearchId> {
-  SearchId.all.filter(id => @wishes.get(id) is some(wish) and wish.is_met_by(person))
+  SearchId.all.filter(id => @searches.get(id) is some(search) and search.wish.is_met_by(person))
+}
+
+pub fn Model.candidate_count(self, person: Person) -> Int {
+  @searches.count((_, search) => search.filed_under.any(term => person.has_term(term)))
 }
 
 pub fn Model.record(edit self, id: ProfileId, person: Person) {
+  if @seen.add(id) { @counted.push(person) }
   for search in @matches(person) { @pairs.push_unique((id, search)) }
+}
+
+pub fn Model.list(self) -> Text {
+  var text = ""
+  for id in SearchId.all {
+    search = @searches.get(id) else continue
+    text.add("{id.name}\t{search.wish.text()}\t{search.filed_under.join(", ")}\n")
+  }
+
+  text
 }
 
 pub fn Model.log(self, after: Int) -> Text {
