@@ -121,11 +121,19 @@ pub fn record(folder: Path, file: Path?) {
 }
 
 pub fn log(folder: Path, after: Size) {
+  // It reads as far as the manifest says that the log goes.
+  claim before print_matches(_, _, to, skipped) {
+    skipped == after and any stores.load(_) returned manifest { to == manifest.log.end }
+  }
+
   state = stores.view(folder, store => store.manifest.log)
   print_matches(folder, state.mark_before(after), state.end, after)
 }
 
 fn print_matches(folder: Path, from: Mark, to: Mark, after: Size) {
+  // A later start would leave matches out.
+  proved require from.match_count <= after
+
   io.with_stdout(add => match_log.each_match(folder, from, to, (number, profile_id, search_id) => {
     if number > after { add("{number}\t{profile_id}\t{search_id}\n") }
   }))

@@ -65,6 +65,9 @@ pub fn Writer.sync(self) -> State {
 
 // Returns a point that has at most this many matches before it.
 pub fn State.mark_before(self, match_count: Size) -> Mark {
+  claim result.match_count <= match_count
+  claim result == Mark {} or @milestones.has(result)
+
   @milestones.last_where(mark => mark.match_count <= match_count) else Mark {}
 }
 
