@@ -2,6 +2,8 @@
 //
 // A *cover* of a query is a list of terms, at least one of which any match must have. Its weight is
 // the sum of their counts, which estimates how often the search will be a candidate.
+part proofs/filing
+
 import ./profiles { Profile }
 import ./queries { Query, SalaryRange, fits }
 import ./terms { Counts, Term, has_term }
@@ -24,6 +26,46 @@ spec fn requires(query: Query, name: Text) -> Bool {
 
 spec fn total_count(cover: [Term], counts: Counts) -> Int { cover.sum(term => counts.of(term)) }
 
+// The lowest total count that the profiles for which the query's answer is `wanted` can be covered
+// at, by picking one part wherever all have to fit, and adding up the parts wherever any may. It's
+// none if they needn't have any term. The limit of 8 bands is the one in NOTES.md.
+pub spec fn rarest_total(query: Query, wanted: Bool, counts: Counts) -> Int? {
+  match query {
+    :skill(name) => if wanted { Int(counts.of(:skill(name))) } else { none }
+    :salary(range) => if wanted and is_narrow(range) { bands_total(range, counts) } else { none }
+    :excluding(inner) => rarest_total(inner, not wanted, counts)
+    :all_of(parts) => {
+      totals = parts.map(part => rarest_total(part, wanted, counts))
+      if wanted { lowest(totals) } else { added(totals) }
+    }
+    :any_of(parts) => {
+      totals = parts.map(part => rarest_total(part, wanted, counts))
+      if wanted { added(totals) } else { lowest(totals) }
+    }
+  }
+}
+
+spec fn is_narrow(range: SalaryRange) -> Bool { range.high / 10_000 - range.low / 10_000 < 8 }
+
+spec fn bands_total(range: SalaryRange, counts: Counts) -> Int {
+  range_list(range.low / 10_000, range.high / 10_000 + 1).sum(band => counts.of(:salary_band(band)))
+}
+
+spec fn lowest(totals: [Int?]) -> Int? {
+  claim result is none or totals.has(result)
+  claim every other in totals {
+    if other is some(total) { result is some(least) and least <= total }
+  }
+
+  last = totals.last() else return none
+  earlier = lowest(totals[..totals.size - 1])
+  if earlier is some(least) and (last else least) >= least { earlier } else { last }
+}
+
+spec fn added(totals: [Int?]) -> Int? {
+  if totals.has(none) { none } else { totals.sum(total => total else 0) }
+}
+
 pub fn choose(query: Query, counts: Counts) -> List<Term> {
   // No match is missed, however wrong the counts are.
   claim every profile: Profile {
@@ -35,6 +77,12 @@ pub fn choose(query: Query, counts: Counts) -> List<Term> {
     if requires(query, name) {
       total_count(result, counts) <= counts.of(:skill(name)) and not result.has(:everyone)
     }
+  }
+
+  // Nor are they more common than any other choice: a required `or` group or salary range, or the
+  // rarest of each alternative. `everyone` is only for a search that leaves no choice.
+  claim if rarest_total(query, true, counts) is some(total) {
+    total_count(result, counts) <= total and not result.has(:everyone)
   }
 
   cover_of(query, true, counts) else [:everyone]
@@ -56,16 +104,22 @@ fn cover_of(query: Query, wanted: Bool, counts: Counts) -> List<Term>? {
     }
   }
 
+  claim if rarest_total(query, wanted, counts) is some(total) {
+    result is some(cover) and total_count(cover, counts) <= total
+  }
+
   match query {
     :skill(name) => if wanted { [:skill(name)] } else { none }
     :salary(range) => if wanted { bands_of(range) } else { none }
     :excluding(inner) => cover_of(inner, not wanted, counts)
     :all_of(parts) => {
       covers = parts.map(part => cover_of(part, wanted, counts))
+      proof parts_within(covers, parts.map(part => rarest_total(part, wanted, counts)), counts)
       if wanted { rarest(covers, counts) } else { joined(covers) }
     }
     :any_of(parts) => {
       covers = parts.map(part => cover_of(part, wanted, counts))
+      proof parts_within(covers, parts.map(part => rarest_total(part, wanted, counts)), counts)
       if wanted { joined(covers) } else { rarest(covers, counts) }
     }
   }
@@ -76,6 +130,11 @@ fn bands_of(range: SalaryRange) -> List<Term>? {
     every band in terms.band_of(range.low)..=terms.band_of(range.high) {
       cover.has(:salary_band(band))
     }
+  }
+
+  claim (result is not none) == is_narrow(range)
+  claim every counts: Counts {
+    if result is some(cover) { total_count(cover, counts) == bands_total(range, counts) }
   }
 
   first = terms.band_of(range.low)
@@ -103,6 +162,14 @@ fn joined(covers: [List<Term>?]) -> List<Term>? {
   claim if result is some(all) {
     every part in covers {
       part is some(cover) and every term in cover { all.has(term) }
+    }
+  }
+
+  claim (result is none) == covers.has(none)
+  claim if result is some(all) { all.all_distinct(term => term) }
+  claim if result is some(all) {
+    every term in all {
+      any part in covers { part is some(cover) and cover.has(term) }
     }
   }
 
