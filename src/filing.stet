@@ -24,6 +24,20 @@ spec fn requires(query: Query, name: Text) -> Bool {
   }
 }
 
+// Whether the term is a skill in the query, or a band of a narrow range in it, even under a `not`.
+pub spec fn mentions(query: Query, term: Term) -> Bool {
+  claim if result { term != :everyone }
+
+  match query {
+    :skill(name) => term == :skill(name)
+    :salary(range) => is_narrow(range)
+      and term is :salary_band(band)
+      and range.low / 10_000 <= band <= range.high / 10_000
+    :excluding(inner) => mentions(inner, term)
+    :all_of(parts) | :any_of(parts) => any part in parts { mentions(part, term) }
+  }
+}
+
 spec fn total_count(cover: [Term], counts: Counts) -> Int { cover.sum(term => counts.of(term)) }
 
 // The lowest total count that the profiles for which the query's answer is `wanted` can be covered
@@ -85,13 +99,14 @@ pub fn choose(query: Query, counts: Counts) -> List<Term> {
     total_count(result, counts) <= total and not result.has(:everyone)
   }
 
+  claim every term in result { term == :everyone or mentions(query, term) }
+
   cover_of(query, true, counts) else [:everyone]
 }
 
 // Covers the profiles for which the query's answer is `wanted`. Returns none if those profiles
 // needn't have any term.
 fn cover_of(query: Query, wanted: Bool, counts: Counts) -> List<Term>? {
-  claim if result is some(cover) { not cover.has(:everyone) }
   claim if result is some(cover) {
     every profile: Profile {
       if fits(profile, query) == wanted { has_any(profile, cover) }
@@ -106,6 +121,10 @@ fn cover_of(query: Query, wanted: Bool, counts: Counts) -> List<Term>? {
 
   claim if rarest_total(query, wanted, counts) is some(total) {
     result is some(cover) and total_count(cover, counts) <= total
+  }
+
+  claim if result is some(cover) {
+    every term in cover { mentions(query, term) }
   }
 
   match query {
@@ -133,6 +152,10 @@ fn bands_of(range: SalaryRange) -> List<Term>? {
   }
 
   claim (result is not none) == is_narrow(range)
+  claim if result is some(cover) {
+    every term in cover { mentions(:salary(range), term) }
+  }
+
   claim every counts: Counts {
     if result is some(cover) { total_count(cover, counts) == bands_total(range, counts) }
   }
@@ -182,10 +205,28 @@ fn weight(cover: [Term], counts: Counts) -> Int { cover.sum(term => Int(counts.o
 
 // The terms whose counts `choose` may look at.
 pub fn terms_to_count(query: Query) -> List<Term> {
+  claim every term: Term { result.has(term) == mentions(query, term) }
+
   match query {
     :skill(name) => [:skill(name)]
     :salary(range) => bands_of(range) else []
     :excluding(inner) => terms_to_count(inner)
     :all_of(parts) | :any_of(parts) => parts.flat_map(terms_to_count)
+  }
+}
+
+// Counting just those terms is enough: the choice is then the rarest by the whole store's counts.
+pub proof fn other_counts_are_not_needed(query: Query, counted: Counts, whole: Counts) {
+  require every term: Term {
+    if mentions(query, term) { counted.of(term) == whole.of(term) }
+  }
+
+  claim if rarest_total(query, true, whole) is some(total) {
+    total_count(choose(query, counted), whole) <= total
+  }
+
+  same_rarest_total(query, true, counted, whole)
+  if rarest_total(query, true, whole) is not none {
+    sum_same(choose(query, counted), term => counted.of(term), term => whole.of(term))
   }
 }

@@ -23,6 +23,10 @@ pub unique type Ledger {
   added_counts: Map<Text, Size> = Map(),  // By the term's key.
 }
 
+spec fn added_count(ledger: Ledger, term: Term) -> Int {
+  ledger.added_counts.get(term.key()) else 0
+}
+
 pub fn open(store: Store) -> Ledger { Ledger { sealed: store.open(store.manifest.ledgers) } }
 
 // Returns where the profile's records are in the log, or none if it has never been seen.
@@ -38,8 +42,24 @@ pub fn Ledger.records_of(edit self, id: Id) -> List<Size>? {
 
 // This is only for a profile that's new, so that sending one again doesn't skew the counts.
 pub fn Ledger.add_profile(edit self, profile: Profile) {
+  // Each of its terms is counted once more, and no other is.
+  claim every term: Term {
+    added_count(self, term) == added_count(old self, term) + Int(terms.has_term(profile, term))
+  }
+
   @added[profile.id] = []
-  for term in terms.of_profile(profile) { @added_counts.get_or_insert(term.key(), 0) += 1 }
+  own_terms = terms.of_profile(profile)
+  for done, term in own_terms {
+    invariant every other: Term {
+      added_count(self, other) == added_count(old self, other) + Int(own_terms[..done].has(other))
+    }
+
+    prove every other: Term { (other.key() == term.key()) == (other == term) } by {
+      terms.keys_differ(other, term)
+    }
+
+    @added_counts.get_or_insert(term.key(), 0) += 1
+  }
 }
 
 pub fn Ledger.add_record(edit self, id: Id, offset: Size) {
@@ -85,6 +105,31 @@ pub unique type Census { sealed: List<Table>, pub readonly counts: Counts = Coun
 pub fn Census.new(store: Store) -> Census { Census { sealed: store.open(store.manifest.ledgers) } }
 
 pub fn Census.look_up(edit self, term: Term) {
+  spec is_new = not (old @counts).profiles_with.has(term)
+
+  // The term's count is the total of what the ledgers have for it, and each of them is asked once.
+  claim before Table.get<Count>(table, key) {
+    key == count_prefix + term.key()
+      and (old @sealed).get(Table.get.calls.size) is some(next)
+      and table.name() == next.name()
+  }
+
+  claim if succeeds and is_new {
+    Table.get.calls.size == @sealed.size
+      and @counts.of(term)
+        == Table.get<Count>.calls.sum(call => if call.result is some(some(count)) {
+          count.profiles
+        } else {
+          0
+        })
+  }
+
+  claim if succeeds { @counts.profiles_with.has(term) }
+  claim every other: Term {
+    (other == term and is_new)
+      or @counts.profiles_with.get(other) == (old @counts).profiles_with.get(other)
+  }
+
   if @counts.profiles_with.has(term) { return }
 
   var total: Size = 0

@@ -128,6 +128,13 @@ unique type Builder {
 }
 
 fn Builder.add_search(edit self, id: Str, text: Str) {
+  // No term that the choice depends on is taken for 0 because it wasn't looked up.
+  claim before filing.choose(query, counts) {
+    every term: Term {
+      if filing.mentions(query, term) { counts.profiles_with.has(term) }
+    }
+  }
+
   query = parse_saved(text)
   for term in filing.terms_to_count(query) { @census.look_up(term) }
   chosen = @postings.file(@row_count, query, @census.counts)

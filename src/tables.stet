@@ -109,6 +109,8 @@ pub fn Table.value_at<T: Bytes<Anywhere> + Owned>(edit self, position: Size) -> 
   bytes.try_decode<T>(@block.entries[index].value) else fail @damaged()
 }
 
+pub spec fn Table.name(self) -> Str { @file.name }
+
 pub fn Table.damaged(self) -> extents.Damaged { extents.damaged(@file) }
 
 // Reads the block that has this position, and returns the entry's index in it.

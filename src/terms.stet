@@ -19,6 +19,7 @@ pub spec fn has_term(profile: Profile, term: Term) -> Bool {
 
 pub fn of_profile(profile: Profile) -> List<Term> {
   claim every term: Term { result.has(term) == has_term(profile, term) }
+  claim result.all_distinct(term => term)
 
   var found: List<Term> = profile.skills.keys().map(name => Term.skill(name))
   if profile.salary is some(salary) { found.push(:salary_band(band_of(salary))) }
@@ -34,6 +35,9 @@ pub fn Term.key(self) -> Text {
     :everyone => "everyone"
   }
 }
+
+// No two terms share a list or a count in a file.
+pub proof fn keys_differ(a: Term, b: Term) { claim (a.key() == b.key()) == (a == b) }
 
 // How many profiles have had each term.
 pub data Counts { profiles_with: Map<Term, Size> = Map() }

@@ -52,3 +52,20 @@ proof fn repeats_only_add(unrepeated: [Term], all: [Term], counts: Counts) {
     repeats_only_add(unrepeated[..unrepeated.size - 1], all.without(at), counts)
   }
 }
+
+proof fn same_rarest_total(query: Query, wanted: Bool, a: Counts, b: Counts) {
+  require every term: Term {
+    if mentions(query, term) { a.of(term) == b.of(term) }
+  }
+
+  claim rarest_total(query, wanted, a) == rarest_total(query, wanted, b)
+
+  if query is :excluding(inner) { same_rarest_total(inner, not wanted, a, b) }
+  if query is :all_of(parts) | :any_of(parts) {
+    prove every part in parts {
+      rarest_total(part, wanted, a) == rarest_total(part, wanted, b)
+    } by {
+      same_rarest_total(part, wanted, a, b)
+    }
+  }
+}
