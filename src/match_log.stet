@@ -32,6 +32,9 @@ pub fn open(folder: Path, state: State, milestone_bytes: Size = usual_milestone_
 
 // Returns where the record starts.
 pub fn Writer.add(edit self, profile_id: Id, take search_ids: List<Id>) -> Size {
+  // No record has a search twice.
+  proved require search_ids.strictly_sorted((a, b) => a < b)
+
   start = @state.end
   if start.at - (@state.milestones.last()?.at else 0) >= @milestone_bytes {
     @state.milestones.push(start)

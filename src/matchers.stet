@@ -2,11 +2,11 @@
 // profile first has that term, and are kept for later profiles.
 import ./postings { Postings }
 import ./profiles { Id, Profile }
-import ./queries { Query }
+import ./queries { Query, fits }
 import ./segments
 import ./stores { Store, TableFile }
 import ./tables { Table }
-import ./terms { Term }
+import ./terms { Term, has_term }
 
 pub unique type Matcher {
   files: List<TableFile> = [],
@@ -20,8 +20,9 @@ pub unique type Matcher {
   // By segment and position. A row that a newer segment has replaced or removed has no number.
   numbers: Map<(Size, Size), Size?> = Map(),
 }
+  claim @ids.size == @queries.size
 
-// The ids are sorted.
+// The ids are sorted, and none comes twice.
 pub data Matches { search_ids: List<Id>, candidate_count: Size }
 
 pub fn Matcher.new() -> Matcher { Matcher {} }
@@ -33,15 +34,49 @@ pub fn Matcher.follow(edit self, store: Store) {
 }
 
 pub fn Matcher.find(edit self, profile: Profile) -> Matches {
+  // No id comes twice, whatever the segments hold.
+  claim if succeeds { result.search_ids.strictly_sorted((a, b) => a < b) }
+
+  // The lists of all the profile's terms have been read, and its matches are the searches in those
+  // that it fits.
+  claim if succeeds {
+    every term: Term {
+      if has_term(profile, term) { @postings.lists.has(term) }
+    }
+  }
+
+  claim if succeeds {
+    every id: Id {
+      result.search_ids.has(id) == any number in 0..@ids.size {
+        @ids[number] == id
+          and postings.retrieves(@postings, profile, number)
+          and fits(profile, @queries[number])
+      }
+    }
+  }
+
   for term in terms.of_profile(profile) {
     if not @postings.lists.has(term) { @read_lists(term) }
   }
 
   found = @postings.find_matches(@queries, profile)
-  Matches {
-    search_ids: found.numbers.map(number => @ids[number]).sorted(),
-    candidate_count: found.candidate_count,
+  Matches { search_ids: sorted_ids(found.numbers, @ids), candidate_count: found.candidate_count }
+}
+
+// Only an id's newest row has a number, so there should be no repeats to remove. But that rests on
+// what the files hold, and a repeat could never be taken out of the log.
+fn sorted_ids(numbers: Set<Size>, ids: [Id]) -> List<Id> {
+  claim result.strictly_sorted((a, b) => a < b)
+  claim every number in numbers { number < ids.size and result.has(ids[number]) }
+  claim every id in result {
+    any number in numbers { ids.get(number) == id }
   }
+
+  var found = List<Id>()
+  for number in numbers { found.push(ids[number]) }
+  found.sort()
+  found.dedup()
+  found
 }
 
 fn Matcher.read_lists(edit self, term: Term) {

@@ -12,7 +12,7 @@ spec fn is_listed(postings: Postings, term: Term, number: Int) -> Bool {
 }
 
 // Whether the search is a candidate for this profile.
-spec fn retrieves(postings: Postings, profile: Profile, number: Int) -> Bool {
+pub spec fn retrieves(postings: Postings, profile: Profile, number: Int) -> Bool {
   any term: Term {
     has_term(profile, term) and is_listed(postings, term, number)
   }

@@ -1,6 +1,6 @@
 // Matches a batch of profiles, and records the pairs that are new.
-import ./ledgers
-import ./match_log { Mark }
+import ./ledgers { Ledger }
+import ./match_log { Mark, Writer }
 import ./matchers { Matcher, Tally }
 import ./profiles { Id, Profile }
 import ./stores { Store }
@@ -18,18 +18,10 @@ pub fn record(
   matcher.follow(store)
 
   for profile in batch {
-    var recorded = Set<Id>()
-    if ledger.records_of(profile.id) is some(offsets) {
-      for at in offsets { recorded.extend(log.searches_at(at, profile.id)) }
-    } else {
-      ledger.add_profile(profile)
-      store.manifest.profile_count += 1
-    }
-
     matches = matcher.find(profile)
     tally.add(matches)
-    news = unrecorded(matches.search_ids, recorded)
-    if not news.is_empty() { ledger.add_record(profile.id, log.add(profile.id, news)) }
+    is_new = record_profile(edit log, edit ledger, profile, matches.search_ids)
+    if is_new { store.manifest.profile_count += 1 }
   }
 
   store.manifest.log = log.sync()
@@ -37,9 +29,62 @@ pub fn record(
   (start, store.manifest.log.end)
 }
 
+// Returns whether the profile had never been seen.
+fn record_profile(edit log: Writer, edit ledger: Ledger, profile: Profile, matched: [Id]) -> Bool {
+  proved require matched.strictly_sorted((a, b) => a < b)
+
+  // Before a record is added, all those that the ledger has for the profile have been read, and it
+  // repeats none of their searches.
+  claim Writer.add.calls.size <= 1
+  claim before Writer.add(_, profile_id, _) {
+    profile_id == profile.id
+      and any Ledger.records_of(_, asked) returned found {
+        asked == profile_id
+          and every at in (found else []) { Writer.searches_at(at: at) returned _ }
+      }
+  }
+
+  claim before Writer.add(_, _, news) {
+    every id in news { matched.has(id) and not was_read(id) }
+  }
+
+  // The ledger is told of the new record, and no match goes unrecorded.
+  claim after Writer.add(_, profile_id, _) returned at {
+    Ledger.add_record(id: profile_id, offset: at) called
+  }
+
+  claim if succeeds {
+    every id in matched {
+      was_read(id) or any Writer.add(_, _, news) returned _ { news.has(id) }
+    }
+  }
+
+  earlier = ledger.records_of(profile.id)
+  if earlier is none { ledger.add_profile(profile) }
+
+  var recorded = Set<Id>()
+  offsets = earlier else []
+  for done, at in offsets {
+    invariant every id: Id { recorded.has(id) == was_read(id) }
+    invariant every offset in offsets[..done] { Writer.searches_at(at: offset) returned _ }
+
+    recorded.extend(log.searches_at(at, profile.id))
+  }
+
+  news = unrecorded(matched, recorded)
+  if not news.is_empty() { ledger.add_record(profile.id, log.add(profile.id, news)) }
+  earlier is none
+}
+
+// Whether this search was in one of the records that have been read.
+spec fn was_read(id: Id) -> Bool {
+  any Writer.searches_at(_, _, _) returned ids { ids.has(id) }
+}
+
 fn unrecorded(matched: [Id], recorded: Set<Id>) -> List<Id> {
   // A match is left out if it's already recorded, and only then.
   claim every id: Id { result.has(id) == (matched.has(id) and not recorded.has(id)) }
+  claim if matched.strictly_sorted((a, b) => a < b) { result.strictly_sorted((a, b) => a < b) }
 
   matched.filter(id => not recorded.has(id))
 }
