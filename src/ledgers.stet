@@ -27,10 +27,38 @@ spec fn added_count(ledger: Ledger, term: Term) -> Int {
   ledger.added_counts.get(term.key()) else 0
 }
 
+spec fn includes(all: List<Size>?, part: List<Size>?) -> Bool {
+  if part is some(offsets) {
+    all is some(kept) and every at in offsets { kept.has(at) }
+  } else {
+    true
+  }
+}
+
+spec fn keeps_records(was: Ledger, now: Ledger) -> Bool {
+  every id: Id { includes(now.added.get(id), was.added.get(id)) }
+}
+
+spec fn is_next_to_ask(sealed: [Table], table: Table) -> Bool {
+  sealed.get(Table.get.calls.size) is some(next) and table.name() == next.name()
+}
+
 pub fn open(store: Store) -> Ledger { Ledger { sealed: store.open(store.manifest.ledgers) } }
 
 // Returns where the profile's records are in the log, or none if it has never been seen.
 pub fn Ledger.records_of(edit self, id: Id) -> List<Size>? {
+  // Each sealed ledger is asked, and no record is left out, even one that isn't sealed yet.
+  claim before Table.get<Records>(table, key) {
+    key == profile_prefix + id and is_next_to_ask(old @sealed, table)
+  }
+
+  claim if succeeds { Table.get.calls.size == @sealed.size }
+  claim if succeeds {
+    every Table.get<Records>(_, _) returned found { includes(result, found?.offsets) }
+  }
+
+  claim if succeeds { includes(result, @added.get(id)) }
+
   var parts = List<List<Size>>()
   for edit table in @sealed {
     if table.get<Records>(profile_prefix + id) is some(records) { parts.push(records.offsets) }
@@ -42,6 +70,9 @@ pub fn Ledger.records_of(edit self, id: Id) -> List<Size>? {
 
 // This is only for a profile that's new, so that sending one again doesn't skew the counts.
 pub fn Ledger.add_profile(edit self, profile: Profile) {
+  proved require not @added.has(profile.id)
+  claim keeps_records(old self, self) and @added.has(profile.id)
+
   // Each of its terms is counted once more, and no other is.
   claim every term: Term {
     added_count(self, term) == added_count(old self, term) + Int(terms.has_term(profile, term))
@@ -63,18 +94,44 @@ pub fn Ledger.add_profile(edit self, profile: Profile) {
 }
 
 pub fn Ledger.add_record(edit self, id: Id, offset: Size) {
+  claim keeps_records(old self, self) and includes(@added.get(id), [offset])
+
   @added.get_or_insert(id, []).push(offset)
+}
+
+spec fn was_written(id: Str, offsets: [Size]) -> Bool {
+  any tables.Writer.add<Records>(_, key, records) returned _ {
+    key == profile_prefix + id and every at in offsets { records.offsets.has(at) }
+  }
 }
 
 // Adds the additions to the store as its newest ledger, if there are any.
 pub fn Ledger.seal(self, edit store: Store) {
+  // All of the new records are written, and the older ledgers stay.
+  claim if succeeds {
+    every id, offsets in @added { was_written(id, offsets) }
+  }
+
+  claim if succeeds and not @added.is_empty() {
+    any Store.seal(_, _, _) returned file {
+      store.manifest.ledgers == old store.manifest.ledgers + [file]
+    }
+  }
+
   if @added.is_empty() { return }
 
   var writer = tables.Writer()
-  for id in @added.keys().sorted() {
+  ids = @added.keys().sorted()
+  prove every id, _ in @added { ids.has(id) }
+  for done, id in ids {
+    invariant every earlier in ids[..done] {
+      @added.get(earlier) is some(offsets) and was_written(earlier, offsets)
+    }
+
     writer.add(profile_prefix + id, Records { offsets: @added[id] })
   }
 
+  prove every id, offsets in @added { was_written(id, offsets) }
   for key in @added_counts.keys().sorted() {
     writer.add(count_prefix + key, Count { profiles: @added_counts[key] })
   }
@@ -109,9 +166,7 @@ pub fn Census.look_up(edit self, term: Term) {
 
   // The term's count is the total of what the ledgers have for it, and each of them is asked once.
   claim before Table.get<Count>(table, key) {
-    key == count_prefix + term.key()
-      and (old @sealed).get(Table.get.calls.size) is some(next)
-      and table.name() == next.name()
+    key == count_prefix + term.key() and is_next_to_ask(old @sealed, table)
   }
 
   claim if succeeds and is_new {
