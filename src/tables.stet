@@ -2,6 +2,8 @@
 //
 // It has small blocks of entries, and then a directory with the first key of each. A lookup reads
 // one block, so its cost hardly depends on the size of the table.
+part proofs/tables
+
 import bytes { Anywhere, Bytes }
 import io
 import ./extents { Extent }
@@ -126,6 +128,59 @@ fn Table.load(edit self, position: Size) -> Size {
   position - @block_position
 }
 
+// What a table has under one prefix: its keys from position `start` on, and their values.
+pub spec data Section<T> { name: Text, start: Int, keys: List<Text>, values: List<T> }
+
+// Whether these are sorted sections of these tables, and each read so far has agreed with them.
+pub spec fn holds<T: Bytes<Anywhere> + Owned>(
+  tables: [Table],
+  prefix: Str,
+  sections: [Section<T>],
+) -> Bool {
+  sections.size == tables.size and every i, section in sections {
+    section.name == tables[i].name() and is_in_order(section) and reads_agree(prefix, section)
+  }
+}
+
+spec fn is_in_order<T>(section: Section<T>) -> Bool {
+  section.values.size == section.keys.size and section.keys.strictly_sorted((a, b) => a < b)
+}
+
+spec fn reads_agree<T: Bytes<Anywhere> + Owned>(prefix: Str, section: Section<T>) -> Bool {
+  (every Table.count_before(table, key) returned count {
+    if table.name() == section.name and key == prefix { count == section.start }
+  })
+    and (every Table.key_with_prefix(table, position, asked) returned key {
+      if table.name() == section.name
+          and asked == prefix
+          and 0 <= position - section.start <= section.keys.size {
+        key == section.keys.get(position - section.start)
+      }
+    })
+    and (every Table.value_at<T>(table, position) returned value {
+      if table.name() == section.name and 0 <= position - section.start < section.values.size {
+        identical(value, section.values[position - section.start])
+      }
+    })
+}
+
+// The key's value in each section that has it, in order.
+pub spec fn values_of<T>(sections: [Section<T>], key: Str) -> [T] {
+  last = sections.last() else return []
+  earlier = values_of(sections[..sections.size - 1], key)
+  if last.keys.find(key) is some(at) and at < last.values.size {
+    earlier + [last.values[at]]
+  } else {
+    earlier
+  }
+}
+
+spec fn was_visited<T>(sections: [Section<T>], key: Str) -> Bool {
+  any visit_key<T>(visited, values, _) returned _ {
+    visited == key and identical(values, values_of(sections, key))
+  }
+}
+
 // Visits each key that has this prefix in any of the tables, in order and without the prefix. Its
 // values come in the order of their tables.
 pub fn each_merged<T: Bytes<Anywhere> + Owned, E>(
@@ -133,23 +188,112 @@ pub fn each_merged<T: Bytes<Anywhere> + Owned, E>(
   prefix: Str,
   visit: fn(Str, List<T>) fails E,
 ) fails E | io.Error | extents.Damaged {
-  var positions = List<Size>(), heads = List<Text?>()
-  for index, edit table in tables {
-    positions.push(table.count_before(prefix))
-    heads.push(table.key_with_prefix(positions[index], prefix))
-  }
+  // Whatever the tables hold, no key is missed, and each comes with just the values that it has.
+  claim every sections: List<Section<T>> {
+    if succeeds and holds(old tables, prefix, sections) {
+      every section in sections {
+        every key in section.keys { was_visited(sections, key) }
+      }
+    }
+  } except [visit]
 
-  while heads.filter_map(head => head).min() is some(least) {
-    var values = List<T>()
-    for index, edit table in tables {
-      if heads[index] != least { continue }
-      values.push(table.value_at<T>(positions[index]))
-      positions[index] += 1
-      heads[index] = table.key_with_prefix(positions[index], prefix)
+  var cursors = first_cursors<T>(edit tables, prefix)
+  while least_key(cursors) is some(least) {
+    invariant cursors.size == tables.size and same_names(tables, old tables)
+    invariant every sections: List<Section<T>> {
+      if holds(old tables, prefix, sections) {
+        are_in_step(cursors, sections) and have_visited(cursors, sections)
+      }
     }
 
-    visit(least, values)
+    values = take_values<T>(edit tables, prefix, edit cursors, least)
+    visit_key(least, values, visit)
   }
+}
+
+// A merge's place in a table. It has no key once it's past those with the prefix.
+data Cursor { position: Size, key: Text? }
+
+fn first_cursors<T: Bytes<Anywhere> + Owned>(edit tables: [Table], prefix: Str) -> List<Cursor> {
+  claim same_names(tables, old tables)
+  claim if succeeds { result.size == tables.size }
+  claim every sections: List<Section<T>> {
+    if succeeds and holds(old tables, prefix, sections) {
+      every i, section in sections {
+        points_into(result[i], section) and result[i].position == section.start
+      }
+    }
+  }
+
+  var cursors = List<Cursor>()
+  for index, edit table in tables {
+    invariant cursors.size == index and same_names(tables, old tables)
+    invariant every sections: List<Section<T>> {
+      if holds(old tables, prefix, sections) {
+        every i in 0..index {
+          points_into(cursors[i], sections[i]) and cursors[i].position == sections[i].start
+        }
+      }
+    }
+
+    position = table.count_before(prefix)
+    cursors.push(Cursor { position, key: table.key_with_prefix(position, prefix) })
+  }
+
+  cursors
+}
+
+fn least_key(cursors: [Cursor]) -> Text? {
+  claim result is none or any cursor in cursors { cursor.key == result }
+  claim every cursor in cursors {
+    if cursor.key is some(key) { result is some(least) and least <= key }
+  }
+
+  cursors.filter_map(cursor => cursor.key).min()
+}
+
+// Reads the value at each cursor that has this key, and moves those cursors on.
+fn take_values<T: Bytes<Anywhere> + Owned>(
+  edit tables: [Table],
+  prefix: Str,
+  edit cursors: [Cursor],
+  key: Str,
+) -> List<T> {
+  require cursors.size == tables.size
+  claim same_names(tables, old tables)
+  claim every sections: List<Section<T>> {
+    if succeeds and holds(old tables, prefix, sections) and is_next(old cursors, sections, key) {
+      identical(result, values_of(sections, key))
+        and every i, section in sections { has_moved((old cursors)[i], cursors[i], section, key) }
+    }
+  }
+
+  var values = List<T>()
+  for index, edit table in tables {
+    invariant same_names(tables, old tables)
+    invariant every i in index..cursors.size { cursors[i] == (old cursors)[i] }
+    invariant every sections: List<Section<T>> {
+      if holds(old tables, prefix, sections) and is_next(old cursors, sections, key) {
+        identical(values, values_of(sections[..index], key))
+          and every i in 0..index { has_moved((old cursors)[i], cursors[i], sections[i], key) }
+      }
+    }
+
+    if cursors[index].key != key { continue }
+    position = cursors[index].position
+    values.push(table.value_at<T>(position))
+    cursors[index] = Cursor {
+      position: position + 1,
+      key: table.key_with_prefix(position + 1, prefix),
+    }
+  }
+
+  values
+}
+
+// A claim can ask about this function's calls, and not about a parameter's.
+fn visit_key<T, E>(key: Str, values: List<T>, visit: fn(Str, List<T>) fails E) {
+  visit(key, values)
 }
 
 fn Table.key_with_prefix(edit self, position: Size, prefix: Str) -> Text? {
