@@ -3,7 +3,7 @@
 import bytes { Bytes }
 import ./profiles { Id, Profile }
 import ./stores { Store }
-import ./tables { Table }
+import ./tables { Section, Table }
 import ./terms { Counts, Term }
 
 const profile_prefix = "p:"
@@ -142,18 +142,82 @@ pub fn Ledger.seal(self, edit store: Store) {
 
 // Replaces the ledgers from `first` on with one.
 pub fn merge(edit store: Store, first: Size) {
+  // The ledgers that are dropped are the ones that are read, and the new one takes their place.
+  claim before Store.open(_, files) {
+    (old store).manifest.ledgers.slice(first, (old store).manifest.ledgers.size) == files
+  }
+
+  claim before Store.seal(_, _, _) { merge_records returned _ and merge_counts returned _ }
+  claim if succeeds {
+    any Store.seal(_, _, _) returned file {
+      store.manifest.ledgers == (old store).manifest.ledgers.first_items(first) + [file]
+    }
+  }
+
   replaced = store.manifest.ledgers.split_off(first)
   var opened = store.open(replaced), writer = tables.Writer()
+  merge_records(edit opened, edit writer)
+  merge_counts(edit opened, edit writer)
+
+  file = store.seal(:ledger, edit writer)
+  store.manifest.ledgers.push(file)
+}
+
+fn merge_records(edit opened: [Table], edit writer: tables.Writer) {
+  // Whatever the ledgers hold, every record of every profile is written again under that profile.
+  claim every sections: List<Section<Records>> {
+    if succeeds and tables.holds(old opened, profile_prefix, sections) {
+      every section in sections {
+        every at, id in section.keys { was_written(id, section.values[at].offsets) }
+      }
+    }
+  }
+
   tables.each_merged<Records>(edit opened, profile_prefix, (id, parts) => {
     writer.add(profile_prefix + id, Records { offsets: parts.flat_map(part => part.offsets) })
   })
+
+  prove every tables.visit_key<Records>(id, parts, _) returned _ {
+    every part in parts { was_written(id, part.offsets) }
+  }
+
+  prove every sections: List<Section<Records>> {
+    if tables.holds(old opened, profile_prefix, sections) {
+      every section in sections {
+        every id in section.keys { tables.was_visited(sections, id) }
+      }
+    }
+  }
+}
+
+fn merge_counts(edit opened: [Table], edit writer: tables.Writer) {
+  // Whatever the ledgers hold, each term is written with the total of its counts.
+  claim every sections: List<Section<Count>> {
+    if succeeds and tables.holds(old opened, count_prefix, sections) {
+      every section in sections {
+        every key in section.keys { was_totaled(key, tables.values_of(sections, key)) }
+      }
+    }
+  }
 
   tables.each_merged<Count>(edit opened, count_prefix, (key, parts) => {
     writer.add(count_prefix + key, Count { profiles: parts.sum(part => part.profiles) })
   })
 
-  file = store.seal(:ledger, edit writer)
-  store.manifest.ledgers.push(file)
+  prove every tables.visit_key<Count>(key, parts, _) returned _ { was_totaled(key, parts) }
+  prove every sections: List<Section<Count>> {
+    if tables.holds(old opened, count_prefix, sections) {
+      every section in sections {
+        every key in section.keys { tables.was_visited(sections, key) }
+      }
+    }
+  }
+}
+
+spec fn was_totaled(term_key: Str, parts: [Count]) -> Bool {
+  any tables.Writer.add<Count>(_, key, count) returned _ {
+    key == count_prefix + term_key and count.profiles == parts.sum(part => part.profiles)
+  }
 }
 
 // The store's newest counts, for the terms that have been looked up.

@@ -166,6 +166,16 @@ spec fn reads_agree<T: Bytes<Anywhere> + Owned>(prefix: Str, section: Section<T>
 
 // The key's value in each section that has it, in order.
 pub spec fn values_of<T>(sections: [Section<T>], key: Str) -> [T] {
+  claim every section in sections {
+    if is_in_order(section) {
+      every at, own in section.keys {
+        if own == key {
+          any value in result { identical(value, section.values[at]) }
+        }
+      }
+    }
+  }
+
   last = sections.last() else return []
   earlier = values_of(sections[..sections.size - 1], key)
   if last.keys.find(key) is some(at) and at < last.values.size {
@@ -175,7 +185,7 @@ pub spec fn values_of<T>(sections: [Section<T>], key: Str) -> [T] {
   }
 }
 
-spec fn was_visited<T>(sections: [Section<T>], key: Str) -> Bool {
+pub spec fn was_visited<T>(sections: [Section<T>], key: Str) -> Bool {
   any visit_key<T>(visited, values, _) returned _ {
     visited == key and identical(values, values_of(sections, key))
   }
