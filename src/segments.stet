@@ -11,7 +11,7 @@ import ./profiles { Id }
 import ./queries { Query }
 import ./stores { Store }
 import ./syntax
-import ./tables { Table }
+import ./tables { Section, Table }
 import ./terms { Term }
 
 // The rows have to sort first, so that the nth row is at position n.
@@ -67,15 +67,18 @@ pub fn remove(edit store: Store, ids: Set<Id>) {
 
 // Replaces the segments from `first` on with one, whose searches are filed by the newest counts.
 pub fn merge(edit store: Store, first: Size) {
+  // The segments that are dropped are the ones that are read. A removal has to stay as long as an
+  // older segment may have the search.
+  claim before Store.open(_, files) {
+    files == (old store).manifest.ledgers
+      or (old store).manifest.segments.slice(first, (old store).manifest.segments.size) == files
+  }
+
+  claim before Builder.add_newest_rows(_, _, keeps_removals) { keeps_removals == (first > 0) }
+
   replaced = store.manifest.segments.split_off(first)
   var opened = store.open(replaced), builder = Builder { census: Census(store) }
-  tables.each_merged<Row>(edit opened, row_prefix, (id, rows) => match rows[rows.size - 1] {
-    :saved(filed) => builder.add_search(id, filed.text)
-
-    // A removal has to stay as long as an older segment may have the search.
-    :removed => if first > 0 { builder.add_removal(id) }
-  })
-
+  builder.add_newest_rows(edit opened, keeps_removals: first > 0)
   builder.seal(edit store)
 }
 
@@ -125,6 +128,56 @@ unique type Builder {
   writer: tables.Writer = tables.Writer(),
   postings: Postings = Postings {},
   row_count: Size = 0,
+}
+
+fn Builder.add_newest_rows(edit self, edit segments: [Table], keeps_removals: Bool) {
+  // Whatever the segments hold, each id's newest row is kept.
+  claim every sections: List<Section<Row>> {
+    if succeeds and tables.holds(old segments, row_prefix, sections) {
+      every section in sections {
+        every id in section.keys { was_kept(id, tables.values_of(sections, id), keeps_removals) }
+      }
+    }
+  }
+
+  // No other search is added, so one that was replaced or removed doesn't return.
+  claim every sections: List<Section<Row>> {
+    if succeeds and tables.holds(old segments, row_prefix, sections) {
+      every Builder.add_search(_, id, text) returned _ {
+        is_newest(tables.values_of(sections, id), text)
+      }
+    }
+  }
+
+  tables.each_merged<Row>(edit segments, row_prefix, (id, rows) => match rows[rows.size - 1] {
+    :saved(filed) => @add_search(id, filed.text)
+    :removed => if keeps_removals { @add_removal(id) }
+  })
+
+  prove every tables.visit_key<Row>(id, rows, _) returned _ { was_kept(id, rows, keeps_removals) }
+  prove every Builder.add_search(_, id, text) returned _ {
+    any tables.visit_key<Row>(key, rows, _) returned _ { key == id and is_newest(rows, text) }
+  }
+
+  prove every sections: List<Section<Row>> {
+    if tables.holds(old segments, row_prefix, sections) {
+      tables.visited_only_as_held(sections) and every section in sections {
+        every id in section.keys { tables.was_visited(sections, id) }
+      }
+    }
+  }
+}
+
+spec fn is_newest(rows: [Row], text: Str) -> Bool {
+  rows.last() is some(:saved(filed)) and filed.text == text
+}
+
+spec fn was_kept(id: Str, rows: [Row], keeps_removals: Bool) -> Bool {
+  if rows.last() is some(:removed) {
+    not keeps_removals or any Builder.add_removal(_, added) returned _ { added == id }
+  } else {
+    any Builder.add_search(_, added, text) returned _ { added == id and is_newest(rows, text) }
+  }
 }
 
 fn Builder.add_search(edit self, id: Str, text: Str) {

@@ -191,6 +191,10 @@ pub spec fn was_visited<T>(sections: [Section<T>], key: Str) -> Bool {
   }
 }
 
+pub spec fn visited_only_as_held<T>(sections: [Section<T>]) -> Bool {
+  every visit_key<T>(key, values, _) returned _ { identical(values, values_of(sections, key)) }
+}
+
 // Visits each key that has this prefix in any of the tables, in order and without the prefix. Its
 // values come in the order of their tables.
 pub fn each_merged<T: Bytes<Anywhere> + Owned, E>(
@@ -207,12 +211,18 @@ pub fn each_merged<T: Bytes<Anywhere> + Owned, E>(
     }
   } except [visit]
 
+  claim every sections: List<Section<T>> {
+    if succeeds and holds(old tables, prefix, sections) { visited_only_as_held(sections) }
+  } except [visit]
+
   var cursors = first_cursors<T>(edit tables, prefix)
   while least_key(cursors) is some(least) {
     invariant cursors.size == tables.size and same_names(tables, old tables)
     invariant every sections: List<Section<T>> {
       if holds(old tables, prefix, sections) {
-        are_in_step(cursors, sections) and have_visited(cursors, sections)
+        are_in_step(cursors, sections)
+          and have_visited(cursors, sections)
+          and visited_only_as_held(sections)
       }
     }
 
