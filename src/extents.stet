@@ -23,6 +23,13 @@ pub fn append<T: Bytes<Anywhere>>(edit contents: List<u8>, value: T) -> Extent {
 }
 
 pub fn read<T: Bytes<Anywhere> + Owned>(file: io.File, extent: Extent) -> T {
+  // Nothing is returned from bytes that are cut short, or don't have the expected checksum.
+  claim if succeeds {
+    any io.File.read_exact(_, at, size) returned some(encoded) {
+      at == extent.at and size == extent.size and crc.crc32c(0, encoded) == extent.checksum
+    }
+  }
+
   encoded = file.read_exact(extent.at, extent.size) else fail damaged(file)
   if crc.crc32c(0, encoded) != extent.checksum { fail damaged(file) }
 

@@ -2,8 +2,11 @@
 import cli
 import io
 import ./commands
+import ./match_log
 import ./profiles { Id }
+import ./recording
 import ./segments
+import ./stores
 
 // Keeps saved searches, and finds every one that a new profile satisfies.
 data Options {
@@ -37,6 +40,10 @@ type Ids = List<Id> where it.size > 0
 
 Options is cli.Cli { store as "-s --store DIR", command as "COMMAND" }
 LogOptions is cli.Cli { after as "--after NUMBER" }
+
+// No command gets around the rules for a change, or for a new record.
+claim never uses stores.save except [stores.create, stores.change]
+claim never uses match_log.Writer.add except [recording.record_profile]
 
 const input_refused = 1
 const file_failed = 3

@@ -35,6 +35,14 @@ pub fn Writer.add(edit self, profile_id: Id, take search_ids: List<Id>) -> Size 
   // No record has a search twice.
   proved require search_ids.strictly_sorted((a, b) => a < b)
 
+  // It only writes at the log's end, which then moves past the new record.
+  claim before io.File.write_at(_, at, _) { at == old @state.end.at }
+  claim if succeeds {
+    result == old @state.end.at
+      and @state.end.match_count == old @state.end.match_count + search_ids.size
+      and any io.File.write_at(_, at, frame) returned _ { @state.end.at == at + frame.size }
+  }
+
   start = @state.end
   if start.at - (@state.milestones.last()?.at else 0) >= @milestone_bytes {
     @state.milestones.push(start)
@@ -62,6 +70,10 @@ pub fn Writer.searches_at(self, at: Size, profile_id: Id) -> List<Id> {
 
 // Makes the records durable. They're part of the log once the result is in the manifest.
 pub fn Writer.sync(self) -> State {
+  claim if succeeds {
+    result == @state and (@state.end.at == @synced_size or io.File.sync returned _)
+  }
+
   if @state.end.at != @synced_size { @file.sync() }
   @state
 }

@@ -13,6 +13,12 @@ pub fn record(
   batch: [Profile],
   edit tally: Tally,
 ) -> (Mark, Mark) {
+  // Whatever is added to the log is synced, and then named in the manifest with its ledger.
+  claim before Writer.add(_, _, _) { Writer.sync never called and Ledger.seal never called }
+  claim if succeeds {
+    Ledger.seal returned _ and any Writer.sync(_) returned synced { store.manifest.log == synced }
+  }
+
   start = store.manifest.log.end
   var log = match_log.open(store.folder, store.manifest.log), ledger = ledgers.open(store)
   matcher.follow(store)

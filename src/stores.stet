@@ -63,6 +63,18 @@ pub fn view<R: Owned, E>(folder: Path, open: fn(Store) -> R fails E) -> R {
 
 // The change is durable when this returns.
 pub fn change<R, E>(folder: Path, make_change: fn(edit Store) -> R fails E) -> R {
+  // The manifest is read and replaced only after the lock has been taken, for this run alone.
+  claim before load(_) { lock(shared: false) returned _ }
+  claim before save(_, _) { load returned _ }
+
+  // Files are removed only by a manifest that's durable, and there's no success without that.
+  claim before Store.remove_unused_files(store) {
+    (any load(_) returned loaded { loaded == store.manifest })
+      or any save(_, saved) returned _ { saved == store.manifest }
+  }
+
+  claim if succeeds { Store.remove_unused_files called }
+
   _lock = lock(folder, shared: false)
   before = load(folder)
   var store = Store { folder, manifest: before }
@@ -80,6 +92,8 @@ fn lock(folder: Path, shared: Bool) -> io.Lock {
 }
 
 fn load(folder: Path) -> Manifest {
+  claim before io.open(_) { io.sync returned _ }
+
   // A run may have been killed after it renamed the manifest and before it synced the folder.
   // Nothing may be shown or built on that manifest while a power cut could still undo it.
   io.sync(folder)
@@ -93,6 +107,8 @@ fn load(folder: Path) -> Manifest {
 }
 
 fn save(folder: Path, manifest: Manifest) {
+  claim if succeeds { io.save(durable: true) returned _ }
+
   var contents = List<u8>()
   extents.append_frame(edit contents, manifest)
   io.save("{folder}/manifest", contents)

@@ -61,6 +61,8 @@ fn Writer.end_block(edit self) {
 
 // The file is durable when this returns.
 pub fn Writer.seal(edit self, path: Path) -> Seal {
+  claim if succeeds { io.save(durable: true) returned _ }
+
   @end_block()
   directory = extents.append(edit @contents, @directory)
   io.save(path, @contents)
