@@ -442,6 +442,55 @@ test "a file that's damaged or missing stops a recording, and nothing is written
   })
 }
 
+// Each of these commands has to read the whole of its file, which is one block in a small store.
+table Reading | file: Str        | arguments: Str {
+  status      | "manifest"       | "status"
+  save        | "manifest"       | "save new go"
+  list        | "segment-000001" | "list"
+  preview     | "segment-000001" | "preview profiles"
+  merge       | "segment-000001" | "merge"
+  count       | "ledger-000002"  | "save new go"
+  recall      | "ledger-000002"  | "record profiles"
+  log         | "matches"        | "log"
+  repeat      | "matches"        | "record profiles"
+}
+
+test "a change to any byte of a file, or a cut there, is reported and changes nothing"
+    with scenarios {
+  set_time_limit(120s)
+  reading = each(Reading.all)
+  with_store(() => {
+    succeed("load -", "a go\nb not php")
+    write_file("profiles", ada)
+    succeed("record profiles")
+    before = output("status") + output("list") + output("log")
+
+    path = "standing-store/{reading.file}"
+    sound = read_file_bytes(path) else panic("the store has this file")
+    for at in 0..sound.size {
+      var changed = copy sound
+      changed[at] ^= 1
+      for damaged in [changed, sound[..at].list(), List.filled(at, u8(0))] {
+        write_file(path, damaged)
+        expect run_command(reading.arguments)
+          == CommandResult { exit_code: 3, stderr: "standing: \"{path}\" is damaged\n" }
+        expect read_file_bytes(path) == damaged
+      }
+    }
+
+    write_file(path, sound)
+    expect output("status") + output("list") + output("log") == before
+  })
+}
+
+test "a manifest with bytes after its end is damaged" with scenarios {
+  with_store(() => {
+    sound = read_file_bytes("standing-store/manifest") else panic("a store has a manifest")
+    write_file("standing-store/manifest", sound + sound)
+    expect run_command(each("status", "init")).exit_code == 3
+  })
+}
+
 test "made-up searches and profiles are valid, repeatable, and sometimes match" with scenarios {
   with_store(() => {
     searches = output("invent searches 100")

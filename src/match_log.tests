@@ -53,3 +53,14 @@ test "a change to any byte, or a cut at any byte, is noticed" {
     expect add_records(state, ["c"]) fails extents.Damaged { .. }
   }
 }
+
+test "a sound record that's in another's place is noticed" {
+  state = add_records(State {}, ["a", "b", "c"])
+  sound = io.read("store/matches")
+  size = sound.size / 3
+  expect open("store", state).searches_at(size, "b") == ["x", "y"]
+
+  io.save("store/matches", sound[..size] + sound[2 * size..] + sound[size..2 * size])
+  expect read_from(Mark {}, state) fails extents.Damaged { .. }
+  expect open("store", state).searches_at(size, "b") fails extents.Damaged { .. }
+}
