@@ -82,6 +82,15 @@ test "a command with one bad search changes nothing" with scenarios {
   })
 }
 
+test "load refuses a line that has no query, or a bad id or encoding" with scenarios {
+  with_store(() => {
+    line = each("b".bytes, "b\u{1} go".bytes, ['b', ' ', 0xff])
+    outcome = run_command("load -", input: concat(["a go\n", line]))
+    expect outcome.exit_code == 1 and outcome.stderr.starts_with("standing: line 2: ")
+    expect output("list") == ""
+  })
+}
+
 test "whatever fails, searches are changed wholly or not at all" with scenarios {
   with_store(() => {
     succeed("load -", "a go\nb sql")
@@ -169,6 +178,15 @@ test "a profile that comes again gets only the pairs that are new" with scenario
     expect output("record", `{"id":"bob","skills":["php","sql","go"]}`)
       == "6\tbob\teither\n7\tbob\tpaid\n"
     expect output("status").contains("profiles: 2\nmatches: 7\n")
+  })
+}
+
+test "record keeps the profiles on both sides of a line that it refuses" with scenarios {
+  with_store(() => {
+    succeed("load -", some_searches)
+    outcome = run_command("record", input: ada + "nonsense\n" + bob + "nonsense")
+    expect outcome.exit_code == 1 and outcome.stdout == first_matches
+    expect output("log") == first_matches
   })
 }
 
@@ -488,6 +506,26 @@ test "a manifest with bytes after its end is damaged" with scenarios {
     sound = read_file_bytes("standing-store/manifest") else panic("a store has a manifest")
     write_file("standing-store/manifest", sound + sound)
     expect run_command(each("status", "init")).exit_code == 3
+  })
+}
+
+// The first version of the program wrote these files, so don't make them again. The layouts in
+// saved/ don't cover the tables' keys, the terms' names or how a skill is spelled, and a change to
+// one of those would make an existing store miss matches or repeat them.
+const saved_store = embed "saved-store/"
+
+test "a store that an earlier version wrote still matches, counts and remembers" with scenarios {
+  with_machine(() => {
+    for (name, contents) in saved_store { write_file("standing-store/{name}", contents) }
+    expect output("log --after 5") == "6\tcy\tno-php\n7\tdee\tweb\n8\tada\tboth\n"
+
+    everything = `{"id":"ada","skills":["go","sql","php","café crème"],"salary":129999}`
+    expect output("record", ada + bob + everything) == "9\tada\tcafé\n10\tada\tweb\n"
+    expect output("preview", ada) == "ada\tno-php\nada\tpaid\n"
+
+    expect output("list").starts_with("both\tsql and go\tskill:sql\n")
+    succeed("merge")
+    expect output("list").starts_with("both\tsql and go\tskill:go\n")
   })
 }
 
