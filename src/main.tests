@@ -263,6 +263,39 @@ test "a merge files searches again, by the newest counts" with scenarios {
   })
 }
 
+test "saving the same text again does nothing" with scenarios {
+  with_store(() => {
+    succeed("save x 'sql and go'")
+    succeed("record", profile("a", "sql"))
+    before = output("status") + output("list")
+    succeed("save x 'sql and go'")
+    expect output("status") + output("list") == before
+  })
+}
+
+test "many small changes leave few tables" with scenarios {
+  with_store(() => {
+    for number in 0..32 {
+      succeed("save s{number} go")
+      succeed("record", profile("p{number}", "sql"))
+    }
+
+    status = output("status")
+    expect status.count("segment-") <= 5 and status.count("ledger-") <= 5
+  })
+}
+
+test "a change removes what an unfinished one left, and no file of anyone else's" with scenarios {
+  with_store(() => {
+    leftovers = ["segment-000007", "ledger-000008"]
+    others = ["notes.txt", "segment-000001.bak", "backup-000001"]
+    for name in leftovers[..] + others { write_file("standing-store/{name}", "x") }
+    succeed("save a go")
+    for name in leftovers { expect read_file("standing-store/{name}") is none }
+    for name in others { expect read_file("standing-store/{name}") == "x" }
+  })
+}
+
 test "a merge remembers every record of a profile that came several times" with scenarios {
   with_store(() => {
     for id in ["x", "y", "z"] {
@@ -413,6 +446,25 @@ test "two commands at once act as if one ran after the other" (
   })
 }
 
+test "a reader finds its files, though a merge is replacing them" with scenarios {
+  with_store(() => {
+    succeed("load -", some_searches)
+    write_file("profiles", ada + bob)
+    check_concurrent(each("list", "preview profiles"), "merge", reads: ["list"])
+  })
+}
+
+test "a run that's making the store doesn't undo what another has saved in it" with scenarios {
+  with_machine(() => {
+    _ = simulate(only: [], () => tasks.map_index(3, number => {
+      succeed("init")
+      succeed("save s{number} go")
+    }))
+
+    expect output("list") == "s0\tgo\tskill:go\ns1\tgo\tskill:go\ns2\tgo\tskill:go\n"
+  })
+}
+
 test "several runs that send the same profiles record each pair once between them" with scenarios {
   with_store(() => {
     succeed("load -", some_searches)
@@ -439,6 +491,24 @@ test "a run that stays open answers each profile, and follows changes to the sea
   })
 }
 
+test "a run that stays open follows a change that leaves the oldest segment alone" with scenarios {
+  with_store(() => {
+    succeed("load -", ballast() + "old go")
+    process = start_command("record")
+    process.type_text(ada)
+    expect becomes_true(1s, () => process.stdout() == "1\tada\told\n")
+
+    succeed("save new php")
+    succeed("remove old")
+    expect output("status").contains("segment-000001")
+    process.type_text(profile("dee", "go php"))
+    process.close_input()
+    expect process.wait_for_exit(1s) == 0
+    expect process.stdout() == "1\tada\told\n2\tdee\tnew\n"
+    expect process.stderr() == "profiles: 2, candidates: 2, matches: 2, new: 2\n"
+  })
+}
+
 test "a file that's damaged or missing stops a recording, and nothing is written over"
     with scenarios {
   with_store(() => {
@@ -453,8 +523,10 @@ test "a file that's damaged or missing stops a recording, and nothing is written
       else => write_file(path, sound.map(_ => u8(0)))
     }
 
+    damaged = read_file_bytes(path)
     expect run_command("record", input: ada + bob) is CommandResult { exit_code: 3, stdout: "", .. }
     _ = run_command("init")
+    expect read_file_bytes(path) == damaged
     write_file(path, sound)
     expect output("record", ada + bob) == "" and output("log") == first_matches
   })
