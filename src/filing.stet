@@ -226,7 +226,4 @@ pub proof fn other_counts_are_not_needed(query: Query, counted: Counts, whole: C
   }
 
   same_rarest_total(query, true, counted, whole)
-  if rarest_total(query, true, whole) is not none {
-    sum_same(choose(query, counted), term => counted.of(term), term => whole.of(term))
-  }
 }

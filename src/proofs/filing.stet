@@ -48,7 +48,6 @@ proof fn repeats_only_add(unrepeated: [Term], all: [Term], counts: Counts) {
   claim total_count(unrepeated, counts) <= total_count(all, counts)
 
   if unrepeated.last() is some(last) and all.find(last) is some(at) {
-    sum_without(all, at, term => counts.of(term))
     repeats_only_add(unrepeated[..unrepeated.size - 1], all.without(at), counts)
   }
 }
