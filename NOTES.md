@@ -7,6 +7,9 @@
   can reach more employers. Ignoring a repeated id would be the other reading.
 - **Is an edited search a new search?** We say no: a pair is two ids. An employer who replaces a
   search, or removes it and saves it again under the same id, doesn't hear again about a profile.
+- **Does `a and b or a and c` require `a`?** For filing, we say no: each alternative chooses by
+  itself. So it can be filed under `b` and `c` though `a` is rarer than the two together, which
+  `a and (b or c)` never is. That costs extra candidates, and never a match.
 
 ## Rules that must always hold
 1. A profile matches exactly the searches that testing each one would find, including searches made

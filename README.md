@@ -62,18 +62,64 @@ profile from 105,000 to 27,000, of which 6,000 matched. A profile then took 12 m
 in 330 MB. A run keeps the searches that it has read in memory, and a merge the file that it writes.
 
 ## What's proved, and what's tested
-Proved, for every query, profile and set of counts:
+The proofs are about one step at a time, in memory or in the calls that it makes. None covers what a
+file holds, a crash, or two commands at once. So each rule is proved in parts, and tested as a whole.
+
+**Matching.** Proved, for every query, profile and set of counts:
 - A profile that fits a search has one of the terms that the search is filed under, even if the
   search has only exclusions.
-- Those terms are together no more common than any skill that the search requires with `and`.
 - In memory, filing a search makes it a candidate for every profile that fits it, and leaves the
-  other searches' lists alone. Matching returns exactly the candidates that the profile fits.
-- Given the searches already recorded for a profile, just those are left out of its new matches.
+  other searches' lists alone. A profile's matches are exactly the candidates that it fits.
+- No two terms have the same name in a file.
 
-Only tested:
-- Reading queries and profiles, counting terms, writing the lists to segments and reading them back,
-  and merging. Generated runs are compared with a plain model, and a large one with a check of every
-  search in Python.
-- Finding what's already recorded, and so that no pair is recorded twice or lost. The tests kill the
-  program, cut the power and fail the disk at its file operations, and run commands side by side.
-- That a damaged file is reported when its damaged part is read.
+Only tested: reading queries and profiles, writing the lists to segments and reading them back,
+passing over a row that a newer segment has replaced, and noticing new segments during a run.
+
+**Filing under the rarest.** Proved:
+- The chosen terms are together no more common than any skill, `or` group or narrow salary range
+  that the search requires with `and`. An `or` counts as the rarest choices of its parts, added up,
+  at the top of a query too. A skill that all its parts share isn't compared (see NOTES.md).
+- Every term that the choice depends on has been looked up, even under a `not`. A lookup asks each
+  ledger that it was given, and adds up their answers.
+- Adding a profile to a ledger in memory adds one to each of its terms' counts, and to no other.
+
+Only tested: ties, counting a profile just once, and saving the counts and opening the right ledgers.
+
+**Never twice.** Proved:
+- A profile's matches have no id twice, and nor does any record that's added to the log.
+- Before a record is added, each ledger is asked for the profile's earlier records, and all that
+  they name are read. The new one has just the matches that weren't in those.
+- The ledger is told of the new record, and passes all that it's told of to the table that it seals.
+
+Only tested: that tables and the log give back what was put in them, and so that no pair is recorded
+twice or lost from one run to the next.
+
+**Merges.** Proved, if the old tables are sorted and each read gives what the table holds:
+- A merge of ledgers passes every record of every profile to the new table, and each term's total.
+- A merge of segments files again the newest row of each search, and no replaced or removed one. It
+  keeps the removals unless it takes in the oldest segment.
+
+Only tested: writing the new table and putting it in the old ones' place, and when to merge.
+
+**Commits, damage and the log.** Proved:
+- A change asks for the exclusive lock before it reads the manifest, and clears away unused files
+  only after any new manifest has been saved. Apart from `init`, nothing else calls for that save.
+- A batch calls for the log's sync after its last record, and before it returns to be committed.
+- A value is returned from a file only if its bytes have the expected checksum.
+- `log` starts at a point numbered no later than `--after`, and asks for all up to the manifest's end.
+
+Only tested: that the locks are held for long enough, that what's acknowledged survives, that the
+right files are cleared away, that damage is reported, and what `log` prints.
+
+**Checked at run time:** checksums, that a table's keys are written in order, and that a record has
+the expected profile or number. Damage is noticed only when its part of a file is read. An older
+manifest, or another store's log whose records line up, would pass for sound.
+
+**The tests:**
+- Generated and long seeded runs are compared with a plain model: the matches, the log, the totals,
+  what each search is filed under, and the number of candidates.
+- Simulations kill the program, cut the power and fail the disk at its file operations, and run
+  commands side by side.
+- Each byte of a small store is changed in turn, and a store from the first version is read.
+- Scripts kill the built program and compare its log with a check of every search in Python, read a
+  log of 15 MB from many points, and send very long lines.

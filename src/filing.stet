@@ -93,8 +93,8 @@ pub fn choose(query: Query, counts: Counts) -> List<Term> {
     }
   }
 
-  // Nor are they more common than any other choice: a required `or` group or salary range, or the
-  // rarest of each alternative. `everyone` is only for a search that leaves no choice.
+  // Nor are they more common than a required `or` group or narrow salary range, or than the rarest
+  // of each alternative added up. `everyone` is only for a search that leaves no choice.
   claim if rarest_total(query, true, counts) is some(total) {
     total_count(result, counts) <= total and not result.has(:everyone)
   }
