@@ -58,6 +58,7 @@ pub fn Ledger.records_of(edit self, id: Id) -> List<Size>? {
   }
 
   claim if succeeds { includes(result, @added.get(id)) }
+  claim identical(@added, old @added)
 
   var parts = List<List<Size>>()
   for edit table in @sealed {
