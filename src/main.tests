@@ -202,6 +202,15 @@ fn profile(id: Str, skills: Str) -> Text {
   "\{\"id\":\"{id}\",\"skills\":[{skills.words().map(skill => "\"{skill}\"").join(",")}]}\n"
 }
 
+test "a no-break space is a space, in a search and in a profile" with scenarios {
+  with_store(() => {
+    succeed("load -", "ml \"machine learning\"\nno-ml not \"machine learning\"")
+    succeed("save no-php 'not\u{a0}php'")
+    expect output("record", `{"id":"ada","skills":["Machine\u00a0Learning"]}`)
+      == "1\tada\tml\n2\tada\tno-php\n"
+  })
+}
+
 test "a search is filed under the term that the fewest profiles have had" with scenarios {
   with_store(() => {
     succeed("record", profile("a", "sql go") + profile("b", "sql zig zig zig"))
