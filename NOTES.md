@@ -24,6 +24,9 @@
 ## Other rules that a user would notice
 - An id is one word with no control characters, and its case counts. Skills and keywords ignore case,
   and skills also ignore extra spaces. A query can't name a skill that has a double quote in it.
+- Any kind of space, such as a no-break one, counts as a plain space, and a search is saved with plain
+  ones. If `list` shows an older search with another kind next to a keyword, save it again: until
+  then the two words are read as one skill.
 - A profile needs `id` and `skills`, and may have a whole `salary` of 0 or more. Any other field is
   refused. A profile with no salary is in no range, so it fits `not salary 0..`.
 - A line that isn't a profile is reported and skipped. The rest are matched, and the exit code is 1.

@@ -610,6 +610,23 @@ test "a store that an earlier version wrote still matches, counts and remembers"
   })
 }
 
+// The first version wrote these too. Each search but the ballast has a no-break space in it.
+const saved_spaces = embed "saved-spaces/"
+
+test "a skill that an earlier version filed with a no-break space is still found" with scenarios {
+  with_machine(() => {
+    for (name, contents) in saved_spaces { write_file("standing-store/{name}", contents) }
+    expect output("list").contains("ml\t\"machine\u{a0}learning\"\tskill:machine\u{a0}learning\n")
+
+    succeed("remove gone")
+    expect output("status").contains("segment-000001")
+    if each(false, true) { succeed("merge") }
+    input = `{"id":"a","skills":["big\u00a0data","machine learning"]}`
+    expect output(each("preview", "record"), input).lines().map(line => line.cut_last('\t').1)
+      == ["bare", "ml"]
+  })
+}
+
 test "made-up searches and profiles are valid, repeatable, and sometimes match" with scenarios {
   with_store(() => {
     searches = output("invent searches 100")

@@ -12,6 +12,9 @@ pub unique type Matcher {
   files: List<TableFile> = [],
   opened: List<Table> = [],
 
+  // The segments and positions that an old segment lists under another spelling of the term.
+  misnamed: Map<Term, List<(Size, Size)>> = Map(),
+
   // What has been read so far. A search's number is its index in `ids` and `queries`.
   postings: Postings = Postings {},
   ids: List<Id> = [],
@@ -30,7 +33,14 @@ pub fn Matcher.new() -> Matcher { Matcher {} }
 // Starts again if the store's segments aren't the ones that it has been reading.
 pub fn Matcher.follow(edit self, store: Store) {
   files = store.manifest.segments
-  if @files != files { self = Matcher { files, opened: store.open(files) } }
+  if @files == files { return }
+
+  self = Matcher { files, opened: store.open(files) }
+  for segment in 0..files.size {
+    segments.each_misnamed_list(edit @opened, segment, (term, positions) => {
+      @misnamed.get_or_insert(term, []).extend(positions.map(position => (segment, position)))
+    })
+  }
 }
 
 pub fn Matcher.find(edit self, profile: Profile) -> Matches {
@@ -80,11 +90,14 @@ fn sorted_ids(numbers: Set<Size>, ids: [Id]) -> List<Id> {
 }
 
 fn Matcher.read_lists(edit self, term: Term) {
+  var rows = @misnamed.swap_remove(term) else []
+  for segment, edit table in @opened {
+    for position in segments.listed_under(edit table, term) { rows.push((segment, position)) }
+  }
+
   var list = List<Size>()
-  for segment in 0..@opened.size {
-    for position in segments.listed_under(edit @opened[segment], term) {
-      if @number_of(segment, position) is some(number) { list.push(number) }
-    }
+  for (segment, position) in rows {
+    if @number_of(segment, position) is some(number) { list.push(number) }
   }
 
   @postings.lists[term] = list

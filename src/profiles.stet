@@ -17,7 +17,7 @@ pub fn is_id(text: Str) -> Bool {
 }
 
 // Spellings of a skill that differ only in case or spacing have the same key.
-pub fn skill_key(spelling: Str) -> Text { unicode.name_key(spelling).words().list().join(" ") }
+pub fn skill_key(spelling: Str) -> Text { unicode.words(unicode.name_key(spelling)).join(" ") }
 
 // Reads a line of JSON. An unknown field is refused, because a misspelled "salary" would lead to
 // wrong matches, and those can't be taken out of the log.

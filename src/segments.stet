@@ -18,6 +18,9 @@ import ./terms { Term }
 const row_prefix = "s:"
 const list_prefix = "t:"
 
+// A segment ends with this key, and an empty list, unless the first version wrote it.
+const version_2_key = "v:2"
+
 // `filed_under` repeats what the lists say, so that a listing needn't read them.
 pub data Filed { text: Text, filed_under: List<Text> }
 
@@ -27,12 +30,19 @@ data Listed { positions: List<Size> }
 Row is Bytes { is_saved = true }
 Listed is Bytes { is_saved = true }
 
-// A query as it was written, which is known to parse.
+// A query's text, which is known to parse.
 pub type QueryText { pub readonly text: Text }
 
-pub fn QueryText.new(text: Str) -> QueryText {
+// Other kinds of space become plain ones here, and not in the parser, since that has to go on
+// reading the texts that were saved with them.
+pub fn QueryText.new(written: Str) -> QueryText {
+  var text = ""
+  for c in written.chars {
+    text.push_char(if c.is_space() and not c.is_unsafe_to_print() { ' ' } else { c })
+  }
+
   _ = syntax.parse(text)
-  QueryText { text }
+  QueryText { text: text.trim() }
 }
 
 pub data UnknownSearch { id: Text }
@@ -92,6 +102,18 @@ pub fn each_search<E>(edit segments: [Table], visit: fn(Str, Filed) fails E) {
 // Returns the positions of the segment's searches that are filed under this term.
 pub fn listed_under(edit segment: Table, term: Term) -> List<Size> {
   segment.get<Listed>(list_prefix + term.key())?.positions else []
+}
+
+// The first version kept a space that isn't ASCII, such as a no-break one, inside a skill's name.
+// This visits a segment's lists that have such names, with the term that each one is for now.
+pub fn each_misnamed_list(edit segments: [Table], index: Size, visit: fn(Term, [Size])) {
+  if segments[index].find(version_2_key) is not none { return }
+
+  prefix = list_prefix + Term.skill("").key()
+  tables.each_merged<Listed>(edit segments[index..index + 1], prefix, (name, lists) => {
+    key = profiles.skill_key(name)
+    if key != name { visit(:skill(key), lists[0].positions) }
+  })
 }
 
 // Reads the search at a listed position of the first segment. Returns none if one of the others,
@@ -209,6 +231,7 @@ fn Builder.seal(edit self, edit store: Store) {
     @writer.add(list_prefix + term.key(), Listed { positions: @postings.lists[term] })
   }
 
+  @writer.add(version_2_key, Listed { positions: [] })
   file = store.seal(:segment, edit @writer)
   store.manifest.segments.push(file)
 }
