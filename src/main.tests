@@ -297,7 +297,10 @@ test "many small changes leave few tables" with scenarios {
 test "a change removes what an unfinished one left, and no file of anyone else's" with scenarios {
   with_store(() => {
     leftovers = ["segment-000007", "ledger-000008"]
-    others = ["notes.txt", "segment-000001.bak", "backup-000001"]
+    others = [
+      "notes.txt", "segment-000001.bak", "backup-000001", "segment-1", "ledger-2026",
+      "ledger-202612",
+    ]
     for name in leftovers[..] + others { write_file("standing-store/{name}", "x") }
     succeed("save a go")
     for name in leftovers { expect read_file("standing-store/{name}") is none }
