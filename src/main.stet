@@ -41,8 +41,9 @@ type Ids = List<Id> where it.size > 0
 Options is cli.Cli { store as "-s --store DIR", command as "COMMAND" }
 LogOptions is cli.Cli { after as "--after NUMBER" }
 
-// No command gets around the rules for a change, or for a new record.
+// No command gets around the rules for a change, for removing a table, or for a new record.
 claim never uses stores.save except [stores.create, stores.change]
+claim never uses io.remove except [stores.Store.remove_table]
 claim never uses match_log.Writer.add except [recording.record_profile]
 
 const input_refused = 1

@@ -120,9 +120,14 @@ pub fn TableFile.name(self) -> Text { file_name(@kind, @number) }
 
 pub fn TableFile.size(self) -> Size { @seal.directory.end() }
 
-fn is_table_name(name: Str) -> Bool {
+// A change that didn't finish has sealed fewer tables than this.
+const unfinished_tables = 10
+
+fn Manifest.is_unused_table(self, name: Str) -> Bool {
   (kind, some(digits)) = name.cut('-') else return false
-  Kind.from_name(kind) is not none and digits.parse_digits(10) is not none
+  Kind.from_name(kind) is not none
+    and digits.parse_digits(10) is not none
+    and not (@segments + @ledgers).any(file => file.name() == name)
 }
 
 pub fn Store.open(self, files: [TableFile]) -> List<Table> {
@@ -139,12 +144,23 @@ pub fn Store.seal(edit self, kind: Kind, edit writer: tables.Writer) -> TableFil
 
 // Removes the tables that a merge has replaced, and whatever an unfinished change left behind.
 fn Store.remove_unused_files(self) {
-  in_use = (@manifest.segments + @manifest.ledgers).map(file => file.name())
   for name in io.list_names(@folder) {
-    if is_table_name(name) and not in_use.has(name) {
-      io.remove("{@folder}/{name}", durable: false)
-    }
+    if @manifest.is_unused_table(name) { @remove_table(name) }
   }
 
   _ = file_changes.remove_temps(@folder)
+}
+
+fn Store.remove_table(self, name: Str) {
+  // It's a name that this store could have given to a table by now, so it's nobody else's file.
+  proved require any kind: Kind {
+    any number: Size {
+      name == file_name(kind, number) and number < @manifest.next_number + unfinished_tables
+    }
+  }
+
+  // The store no longer needs it.
+  proved require every file in @manifest.segments + @manifest.ledgers { name != file.name() }
+
+  io.remove("{@folder}/{name}", durable: false)
 }
