@@ -46,3 +46,5 @@
 - After exit code 3, the change or the last batch may or may not have been made. Repeating it is safe.
 - `load` refuses a file that has an id twice, and `remove` refuses an id that isn't saved.
 - `init` leaves a store alone, and refuses any other folder that isn't empty.
+- Other files in the store's folder are left alone, unless one has a name that the store has used or
+  is about to, such as segment-000012.

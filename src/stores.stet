@@ -124,9 +124,12 @@ pub fn TableFile.size(self) -> Size { @seal.directory.end() }
 const unfinished_tables = 10
 
 fn Manifest.is_unused_table(self, name: Str) -> Bool {
-  (kind, some(digits)) = name.cut('-') else return false
-  Kind.from_name(kind) is not none
-    and digits.parse_digits(10) is not none
+  (word, some(digits)) = name.cut('-') else return false
+  kind = Kind.from_name(word) else return false
+  written = digits.parse_digits(10) else return false
+  number = Size.of(written) else return false
+  name == file_name(kind, number)
+    and number < @next_number + unfinished_tables
     and not (@segments + @ledgers).any(file => file.name() == name)
 }
 
