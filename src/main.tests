@@ -296,7 +296,7 @@ test "many small changes leave few tables" with scenarios {
 
 test "a change removes what an unfinished one left, and no file of anyone else's" with scenarios {
   with_store(() => {
-    leftovers = ["segment-000007", "ledger-000008"]
+    leftovers = ["segment-000007", "ledger-000008", ".segment-000002.65194d3fdf8b5243.saving~"]
     others = [
       "notes.txt", "segment-000001.bak", "backup-000001", "segment-1", "ledger-2026",
       "ledger-202612",
