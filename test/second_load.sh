@@ -1,0 +1,16 @@
+#!/bin/sh
+# Loads a million searches into a store that has a million, a third of them in one long list.
+set -eu
+
+searches() {
+  seq 1000000 | awk -v set="$1" '{
+    print set "-" $1, ($1 % 3 ? "tool-" $1 % 2000 " and go" : "salary 90000.. and not php")
+  }'
+}
+
+"$PROGRAM" init
+searches a | "$PROGRAM" load -
+
+# This takes a few seconds, unless each new id is slow to look up.
+searches b | timeout 50 "$PROGRAM" load -
+"$PROGRAM" status | grep -qx 'searches: 2000000'
