@@ -64,3 +64,33 @@ test "another table of the same shape is noticed" {
   _ = write("t", Map.of_pairs([("a", 2)]))
   expect read_all("t", seal) fails extents.Damaged { .. }
 }
+
+data Padding { bytes: List<u8> }
+Padding is Bytes
+
+fn bytes_read() -> Int {
+  Disk.read_at.calls.sum(call => if call.result is some(:ok(count)) { count } else { 0 })
+}
+
+type Letter = a | b | c | d | e | f | g | h
+
+// A small block is far less than 200 bytes, and so is a small value.
+test "a lookup reads little but the value that it's asked for" (is_large: Map<Letter, Bool>) {
+  var writer = Writer(block_bytes: 24)
+  for letter in Letter.all {
+    size = if (is_large.get(letter) else continue) { 1000 } else { 1 }
+    writer.add(letter.name, Padding { bytes: List.filled(size, u8(0)) })
+  }
+
+  seal = writer.seal("t")
+  for letter in Letter.all {
+    var table = open("t", seal)
+    before = bytes_read()
+    expect (table.find(letter.name) is not none) == is_large.has(letter)
+    expect table.get<Padding>(letter.name + "-absent") is none
+    expect bytes_read() - before < 200
+
+    found = table.get<Padding>(letter.name)?.bytes else []
+    expect found.size <= bytes_read() - before < found.size + 200
+  }
+}
