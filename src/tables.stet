@@ -90,17 +90,27 @@ pub fn Table.get<T: Bytes<Anywhere> + Owned>(edit self, key: Str) -> T? {
 
 // Returns the key's position.
 pub fn Table.find(edit self, key: Str) -> Size? {
-  position = @count_before(key)
-  if position < @entry_count and @key_at(position) == key { position } else { none }
+  (position, is_there) = @locate(key)
+  if is_there { position } else { none }
 }
 
 // Returns how many keys are less than this one.
-pub fn Table.count_before(edit self, key: Str) -> Size {
-  next_block = @blocks.partition_point(start => start.key <= key)
-  if next_block == 0 { return 0 }
+pub fn Table.count_before(edit self, key: Str) -> Size { @locate(key).0 }
 
-  _ = @load(@blocks[next_block - 1].position)
-  @block_position + @block.entries.partition_point(entry => entry.key < key)
+// Returns the position that the key has or would have, and whether it's there.
+fn Table.locate(edit self, key: Str) -> (Size, Bool) {
+  next_block = @blocks.partition_point(start => start.key <= key)
+  if next_block == 0 { return (0, false) }
+
+  // A block with one entry may be large, and the directory has its only key.
+  start = @blocks[next_block - 1].position
+  end = @blocks.get(next_block)?.position else @entry_count
+  if @blocks[next_block - 1].key == key { return (start, true) }
+  if end == start + 1 { return (end, false) }
+
+  _ = @load(start)
+  index = @block.entries.partition_point(entry => entry.key < key)
+  (start + index, @block.entries.get(index) is some(entry) and entry.key == key)
 }
 
 pub fn Table.key_at(edit self, position: Size) -> Text {
