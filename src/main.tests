@@ -2,8 +2,8 @@
 import random
 import tasks
 import server/scenarios {
-  CommandResult, becomes_true, check_all_or_nothing, check_concurrent, power_loss, read_file,
-  read_file_bytes, remove_file, run_command, start_command, write_file,
+  CommandResult, HostProcess, becomes_true, check_all_or_nothing, check_concurrent, power_loss,
+  read_file, read_file_bytes, remove_file, run_command, set_disk_fault, start_command, write_file,
 }
 import ./model { Model, Step }
 import ./samples { Person }
@@ -482,6 +482,25 @@ test "several runs that send the same profiles record each pair once between the
     succeed("load -", some_searches)
     printed = simulate(only: [], () => tasks.map_index(3, _ => output("record", ada + bob)))
     expect printed.join("") == first_matches and output("log") == first_matches
+  })
+}
+
+// Starts a run whose batches each take several seconds, and print one match.
+fn start_long_recording(name: Str) -> HostProcess {
+  set_disk_fault(:slow(1s))
+  padding = " ".repeat(64 << 10) + "\n"
+  input = List.filled_by(12, i => profile("{name}-{i}", "php sql") + padding).join("")
+  start_command("record", piped_input: input)
+}
+
+test "a removal doesn't wait for the whole of a long recording" with scenarios {
+  with_store(() => {
+    succeed("load -", some_searches)
+    recording = start_long_recording("p")
+    _ = tasks.sleep(2s)
+    succeed("remove web")
+    expect recording.wait_for_exit(10m) == 0
+    expect recording.stdout() == "1\tp-0\tweb\n"
   })
 }
 
