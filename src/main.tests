@@ -485,22 +485,57 @@ test "several runs that send the same profiles record each pair once between the
   })
 }
 
-// Starts a run whose batches each take several seconds, and print one match.
+fn with_slow_store(scene: fn()) {
+  with_store(() => {
+    succeed("load -", some_searches)
+    set_disk_fault(:slow(1s))
+    scene()
+  })
+}
+
+// Starts a run of a dozen batches, which each print one match. A slow store takes seconds for each.
 fn start_long_recording(name: Str) -> HostProcess {
-  set_disk_fault(:slow(1s))
   padding = " ".repeat(64 << 10) + "\n"
   input = List.filled_by(12, i => profile("{name}-{i}", "php sql") + padding).join("")
   start_command("record", piped_input: input)
 }
 
 test "a removal doesn't wait for the whole of a long recording" with scenarios {
-  with_store(() => {
-    succeed("load -", some_searches)
+  with_slow_store(() => {
     recording = start_long_recording("p")
     _ = tasks.sleep(2s)
     succeed("remove web")
     expect recording.wait_for_exit(10m) == 0
     expect recording.stdout() == "1\tp-0\tweb\n"
+  })
+}
+
+test "whenever a command starts, it gets its turn after the batch that's being recorded"
+    with scenarios {
+  set_time_limit(120s)
+  command = each(Concurrent.all)
+  with_slow_store(() => {
+    write_file("profiles", ada)
+    recording = start_long_recording("p")
+    _ = tasks.sleep(each(500ms, 3s, 9s, 14s))
+    before = recording.stdout().lines().size
+    succeed(command.arguments)
+
+    // Another recording takes two turns, since it first checks that there's a store.
+    expect recording.stdout().lines().size - before <= (if command is :record { 2 } else { 1 })
+    expect recording.wait_for_exit(10m) == 0
+  })
+}
+
+test "two long recordings take turns, and let a third command in" with scenarios {
+  with_slow_store(() => {
+    recordings = ["p", "q"].map(name => start_long_recording(name))
+    _ = tasks.sleep(each(500ms, 3s, 9s, 14s))
+    succeed(each("status", "remove paid"))
+    expect recordings.all(recording => recording.exit_code() is none)
+    expect becomes_true(2m, () => recordings.all(recording => recording.stdout() != ""))
+    expect recordings.all(recording => recording.exit_code() is none)
+    for recording in recordings { expect recording.wait_for_exit(10m) == 0 }
   })
 }
 
