@@ -41,8 +41,10 @@
   that, so run `merge` after the first profiles have come in. Saving the same text again does nothing.
 - `record` prints a match only once it's durable. A crash can come in between, so the log may have
   matches that were never printed. A profile's new matches are in the order of the searches' ids.
-- `record` commits what has arrived, a buffer at a time, and other commands wait for that batch. Each
-  batch sees the searches as they are then. `preview` uses those that were saved when it started.
+- `record` commits what has arrived, a buffer at a time. Each batch sees the searches as they are
+  then. `preview` uses those that were saved when it started.
+- Commands that are waiting for a batch go before the next one, in any order. `record` gives them up
+  to twice as long as that batch took, and any change gives those ahead of it 0.1 s.
 - After exit code 3, the change or the last batch may or may not have been made. Repeating it is safe.
 - `load` refuses a file that has an id twice, and `remove` refuses an id that isn't saved.
 - `init` leaves a store alone, and refuses any other folder that isn't empty.

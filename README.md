@@ -54,6 +54,7 @@ store or another file can't be used.
 - **matches** is the log, which only grows.
 - **manifest** names the live segments and ledgers, and says where the log ends. Replacing it is
   what commits a change, so the log and the ledgers can't disagree after a crash.
+- **waiting-room** is an empty folder. Commands lock it to show that they're waiting for a turn.
 
 Small segments and ledgers merge by themselves. Everything is read through a checksum.
 

@@ -104,14 +104,20 @@ pub fn preview(folder: Path, file: Path?) {
 
 pub fn record(folder: Path, file: Path?) {
   var matcher = Matcher(), tally = Tally {}, new_count = 0
+  var last_batch_time: Duration? = none
 
   // This reports a missing store without waiting for input.
   stores.view(folder, store => matcher.follow(store))
   refused = feeds.each_batch(file, batch => {
+    // This is long enough for another run's batch, and for the commands that are waiting behind it.
+    if last_batch_time is some(time) { stores.give_way(folder, patience: time * 2) }
+
+    started = Clock.monotonic()
     (from, to) = change_and_merge(folder, (edit store) => {
       recording.record(edit store, edit matcher, batch, edit tally)
     })
 
+    last_batch_time = Clock.monotonic() - started
     new_count += to.match_count - from.match_count
     print_matches(folder, from, to, after: from.match_count)
   })

@@ -528,6 +528,7 @@ test "whenever a command starts, it gets its turn after the batch that's being r
 }
 
 test "two long recordings take turns, and let a third command in" with scenarios {
+  set_time_limit(120s)
   with_slow_store(() => {
     recordings = ["p", "q"].map(name => start_long_recording(name))
     _ = tasks.sleep(each(500ms, 3s, 9s, 14s))

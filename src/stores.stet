@@ -88,7 +88,30 @@ pub fn change<R, E>(folder: Path, make_change: fn(edit Store) -> R fails E) -> R
 
 fn lock(folder: Path, shared: Bool) -> io.Lock {
   if not io.exists("{folder}/manifest") { fail Refusal.no_store(folder.display()) }
+  if not shared {
+    io.make_folders(waiting_room(folder), durable: false)
+    give_way(folder, patience: 100ms)
+  }
+
+  _seat = take_seat(folder)
   io.lock("{folder}/", shared: shared)
+}
+
+// The store's lock has no queue, and those who wait for it try as seldom as every 64 ms. So they
+// share a lock on this folder meanwhile, which lets a change see that they were there first.
+fn waiting_room(folder: Path) -> Path { "{folder}/waiting-room/" }
+
+// The room is missing until a change has made it, and until then there's nobody to wait for.
+fn take_seat(folder: Path) -> io.Lock? {
+  io.lock(waiting_room(folder), shared: true) catch io.Error { reason: :missing, .. } { none }
+}
+
+// Waits until nobody is waiting for the store. It gives up, since others may keep arriving, or one
+// may have been suspended.
+pub fn give_way(folder: Path, patience: Duration) {
+  _empty_room = io.lock(waiting_room(folder), wait: patience) catch io.Error { reason: :busy, .. } {
+    return
+  }
 }
 
 fn load(folder: Path) -> Manifest {
