@@ -24,3 +24,10 @@ echo "{\"id\":\"max\",\"skills\":[\"$(seq -s '","' 100000)\"]}" | "$PROGRAM" rec
 printf '3\tmax\tall\n4\tmax\tany\n5\tmax\tno-php\n' | diff - out
 "$PROGRAM" merge
 "$PROGRAM" list | cut -f 1,3 | grep -qx "$(printf 'too-many\tskill:100001')"
+
+# Output that can't be written is exit code 3, whichever command printed it.
+for command in status list log "preview ada.jsonl" "invent profiles 1"; do
+  code=0
+  "$PROGRAM" $command > /dev/full || code=$?
+  test "$code" -eq 3 || { echo "$command exited with $code"; exit 1; }
+done
