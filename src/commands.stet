@@ -151,17 +151,19 @@ pub fn merge(folder: Path) {
 
 pub fn status(folder: Path) {
   manifest = stores.view(folder, store => store.manifest)
-  Console.print("searches: {manifest.search_count}")
-  Console.print("profiles: {manifest.profile_count}")
-  Console.print("matches: {manifest.log.end.match_count}")
-  Console.print("segments: {manifest.segments.size}")
-  for file in manifest.segments {
-    counted = file.profile_count.with_noun("profile", "profiles")
-    Console.print("  {file.name()}: {file.size()} bytes, filed by the counts of {counted}")
-  }
+  io.with_stdout(add => {
+    add("searches: {manifest.search_count}\n")
+    add("profiles: {manifest.profile_count}\n")
+    add("matches: {manifest.log.end.match_count}\n")
+    add("segments: {manifest.segments.size}\n")
+    for file in manifest.segments {
+      counted = file.profile_count.with_noun("profile", "profiles")
+      add("  {file.name()}: {file.size()} bytes, filed by the counts of {counted}\n")
+    }
 
-  Console.print("ledgers: {manifest.ledgers.size}")
-  for file in manifest.ledgers { Console.print("  {file.name()}: {file.size()} bytes") }
+    add("ledgers: {manifest.ledgers.size}\n")
+    for file in manifest.ledgers { add("  {file.name()}: {file.size()} bytes\n") }
+  })
 }
 
 pub type Invented = searches | profiles
