@@ -86,6 +86,10 @@ pub fn merge(edit store: Store, first: Size) {
 
   claim before Builder.add_newest_rows(_, _, keeps_removals) { keeps_removals == (first > 0) }
 
+  // Their rows are passed on, and then sealed.
+  claim before Builder.seal(_, _) { Builder.add_newest_rows returned _ }
+  claim if succeeds { Builder.seal returned _ }
+
   replaced = store.manifest.segments.split_off(first)
   var opened = store.open(replaced), builder = Builder { census: Census(store) }
   builder.add_newest_rows(edit opened, keeps_removals: first > 0)
@@ -208,6 +212,12 @@ fn Builder.add_search(edit self, id: Str, text: Str) {
     every term: Term {
       if filing.mentions(query, term) { counts.profiles_with.has(term) }
     }
+  }
+
+  // The search is filed at the position that its row gets, and the row has its id and text.
+  claim if succeeds {
+    (any Postings.file(_, number, _, _) returned _ { number == old @row_count })
+      and any Builder.add_row(_, added, row) returned _ { added == id and is_newest([row], text) }
   }
 
   query = parse_saved(text)

@@ -43,7 +43,7 @@ pub Refusal is Shown {
 // manifest is never taken for an empty store.
 pub fn create(folder: Path) {
   io.make_folders(folder)
-  _lock = io.lock("{folder}/")
+  _lock = io.lock(whole_store(folder))
   names = io.list_names(folder)
   if names.has("manifest") {
     _ = load(folder)
@@ -87,6 +87,13 @@ pub fn change<R, E>(folder: Path, make_change: fn(edit Store) -> R fails E) -> R
 }
 
 fn lock(folder: Path, shared: Bool) -> io.Lock {
+  // It takes the store's own lock, of the kind that was asked for.
+  claim if succeeds {
+    any io.lock(path, _, is_shared) returned _ {
+      identical(path, whole_store(folder)) and is_shared == shared
+    }
+  }
+
   if not io.exists("{folder}/manifest") { fail Refusal.no_store(folder.display()) }
   if not shared {
     io.make_folders(waiting_room(folder), durable: false)
@@ -94,8 +101,10 @@ fn lock(folder: Path, shared: Bool) -> io.Lock {
   }
 
   _seat = take_seat(folder)
-  io.lock("{folder}/", shared: shared)
+  io.lock(whole_store(folder), shared: shared)
 }
+
+fn whole_store(folder: Path) -> Path { "{folder}/" }
 
 // The store's lock has no queue, and those who wait for it try as seldom as every 64 ms. So they
 // share a lock on this folder meanwhile, which lets a change see that they were there first.
