@@ -10,6 +10,17 @@
 - **Does `a and b or a and c` require `a`?** For filing, we say no: each alternative chooses by
   itself. So it can be filed under `b` and `c` though `a` is rarer than the two together, which
   `a and (b or c)` never is. That costs extra candidates, and never a match.
+- **Should a store notice files from another copy of it?** Today it may not, against rules 3 to 5.
+  If an older manifest is put back, the next `record` cuts the later matches off the log and gives
+  their numbers to others. Another store's log passes if its records line up. A copy made of hard
+  links (`cp -al`) shares the log, so recording in one overwrites the other's. Chained checksums
+  would report the last two, in a new format. An older manifest looks just like a crash.
+- **Should a skill that looks like a mistake be refused?** Today any punctuation or invisible
+  character is part of the word, so that `c++` works. So `-php`, `'rust'`, `rust,go` and
+  `salary:1..5` are each saved as one skill, which nobody has. Likewise, a byte-order mark in the
+  middle of a file for `load` becomes part of an id.
+- **Should `load` refuse a last line with no line break?** Today it doesn't, so a file that's cut
+  short in `rust and go` can save `rust`. Refusing it would turn away some hand-written files.
 
 ## Rules that must always hold
 1. A profile matches exactly the searches that testing each one would find, including searches made

@@ -45,8 +45,8 @@ A query joins skills with `not`, `and` and `or`, which bind in that order, and p
 skill that has a space or is a keyword, as in `"machine learning"`. A range is `salary 90000..140000`,
 `salary 90000..` or `salary ..140000`, and includes its ends.
 
-The exit code is 1 for a refused search, id or profile, 2 for a wrong command line, and 3 if the
-store or another file can't be used.
+The exit code is 1 for a refused search, id or profile, 2 for a wrong command line, such as one with
+a malformed id, and 3 if the store or another file can't be used.
 
 ## The files
 - **segment-N** has searches, and their lists by term. It never changes once it's sealed.
@@ -56,7 +56,8 @@ store or another file can't be used.
   what commits a change, so the log and the ledgers can't disagree after a crash.
 - **waiting-room** is an empty folder. Commands lock it to show that they're waiting for a turn.
 
-Small segments and ledgers merge by themselves. Everything is read through a checksum.
+Small segments and ledgers merge by themselves. Everything is read through a checksum. Back up and
+restore the folder as a whole, while no command is changing it, and not by hard links.
 
 With a million made-up searches, `load` took 5 s and `merge` 3 s. The merge cut the candidates for a
 profile from 105,000 to 27,000, of which 6,000 matched. A profile then took 12 ms in a run of 1,000,
@@ -105,22 +106,26 @@ Only tested: writing the new table and putting it in the old ones' place, and wh
 **Commits, damage and the log.** Proved:
 - A change asks for the exclusive lock before it reads the manifest, and clears away unused files
   only after any new manifest has been saved. Apart from `init`, nothing else calls for that save.
+- A table is cleared away only if the manifest doesn't have it, and its name is one that the store
+  could have given by now.
 - A batch calls for the log's sync after its last record, and before it returns to be committed.
 - A value is returned from a file only if its bytes have the expected checksum.
 - `log` starts at a point numbered no later than `--after`, and asks for all up to the manifest's end.
 
-Only tested: that the locks are held for long enough, that what's acknowledged survives, that the
-right files are cleared away, that damage is reported, and what `log` prints.
+Only tested: that the locks are held for long enough, that waiting commands get their turn, that
+what's acknowledged survives, that leftovers do get cleared away, that damage is reported, and what
+`log` prints.
 
 **Checked at run time:** checksums, that a table's keys are written in order, and that a record has
 the expected profile or number. Damage is noticed only when its part of a file is read. An older
-manifest, or another store's log whose records line up, would pass for sound.
+manifest, or another store's log whose records line up, would pass for sound (see NOTES.md).
 
 **The tests:**
 - Generated and long seeded runs are compared with a plain model: the matches, the log, the totals,
   what each search is filed under, and the number of candidates.
 - Simulations kill the program, cut the power and fail the disk at its file operations, and run
   commands side by side.
-- Each byte of a small store is changed in turn, and a store from the first version is read.
+- Each byte of a small store is changed in turn, and stores from the first version are read.
+- Every kind of space is tried in searches and skills, and the bytes that a lookup reads are counted.
 - Scripts kill the built program and compare its log with a check of every search in Python, read a
-  log of 15 MB from many points, and send very long lines.
+  log of 15 MB from many points, send very long lines, and load two million searches.
