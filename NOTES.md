@@ -1,26 +1,13 @@
 # Notes
 
 ## Open questions
-- **What does it mean when a profile's id comes again?** SPEC.md only says that a pair is never
-  recorded twice. We match the profile again, as it is now, against the searches as they are now,
-  and record only the pairs that are new. So resending after a crash is safe, and an updated profile
-  can reach more employers. Ignoring a repeated id would be the other reading.
-- **Is an edited search a new search?** We say no: a pair is two ids. An employer who replaces a
-  search, or removes it and saves it again under the same id, doesn't hear again about a profile.
-- **Does `a and b or a and c` require `a`?** For filing, we say no: each alternative chooses by
-  itself. So it can be filed under `b` and `c` though `a` is rarer than the two together, which
-  `a and (b or c)` never is. That costs extra candidates, and never a match.
 - **Should a store notice files from another copy of it?** Today it may not, against rules 3 to 5.
-  If an older manifest is put back, the next `record` cuts the later matches off the log and gives
-  their numbers to others. Another store's log passes if its records line up. A copy made of hard
-  links (`cp -al`) shares the log, so recording in one overwrites the other's. Chained checksums
-  would report the last two, in a new format. An older manifest looks just like a crash.
+  Another store's log passes if its records line up. A copy made of hard links (`cp -al`) shares the
+  log, so recording in one overwrites the other's.
 - **Should a skill that looks like a mistake be refused?** Today any punctuation or invisible
   character is part of the word, so that `c++` works. So `-php`, `'rust'`, `rust,go` and
   `salary:1..5` are each saved as one skill, which nobody has. Likewise, a byte-order mark in the
   middle of a file for `load` becomes part of an id.
-- **Should `load` refuse a last line with no line break?** Today it doesn't, so a file that's cut
-  short in `rust and go` can save `rust`. Refusing it would turn away some hand-written files.
 
 ## Rules that must always hold
 1. A profile matches exactly the searches that testing each one would find, including searches made
@@ -43,11 +30,16 @@
 - A line that isn't a profile is reported and skipped. The rest are matched, and the exit code is 1.
 - Parentheses and `not` can nest 100 deep.
 - A search isn't matched against earlier profiles, unless they're sent again.
+- A profile whose id comes again is matched again, as it is now, and only the new pairs are recorded.
+- A pair is two ids, also after a search is edited, or removed and saved again. So its employer
+  doesn't hear about a profile a second time.
 - A profile adds to the counts once, with the terms that it first came with.
 - The terms are skills, salary bands of 10,000, and `everyone`. A range counts as its bands if it
   touches at most 8. A search that needs no term is filed under `everyone`.
 - Of the parts joined by `and`, the one whose terms have the lowest total count is chosen. A tie goes
   to fewer terms, and then to the first written. An `or` takes the choices of all its parts.
+- Each alternative of an `or` chooses its terms by itself. So `a and b or a and c` can be filed under
+  `b` and `c` though `a` is rarer than the two together. That costs candidates, and never a match.
 - A search keeps its filing until its segment is merged. Only changes to the searches and `merge` do
   that, so run `merge` after the first profiles have come in. Saving the same text again does nothing.
 - `record` prints a match only once it's durable. A crash can come in between, so the log may have
@@ -58,6 +50,8 @@
   to twice as long as that batch took, and any change gives those ahead of it 0.1 s.
 - After exit code 3, the change or the last batch may or may not have been made. Repeating it is safe.
 - `load` refuses a file that has an id twice, and `remove` refuses an id that isn't saved.
+- `load` accepts a last line with no line break, so a file that's cut short can save half a query.
+- An older manifest that's put back may pass for a crash, which is an exception to rules 4 and 5.
 - `init` leaves a store alone, and refuses any other folder that isn't empty.
 - Other files in the store's folder are left alone, unless one has a name that the store has used or
   is about to, such as segment-000012.

@@ -57,7 +57,9 @@ a malformed id, and 3 if the store or another file can't be used.
 - **waiting-room** is an empty folder. Commands lock it to show that they're waiting for a turn.
 
 Small segments and ledgers merge by themselves. Everything is read through a checksum. Back up and
-restore the folder as a whole, while no command is changing it, and not by hard links.
+restore the folder as a whole, while no command is changing it, and not by hard links. An older
+manifest that's put back may pass for a crash. The next `record` then cuts the later matches off the
+log, and gives their numbers to others.
 
 With a million made-up searches, `load` took 5 s and `merge` 3 s. The merge cut the candidates for a
 profile from 105,000 to 27,000, of which 6,000 matched. A profile then took 12 ms in a run of 1,000,
