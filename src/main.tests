@@ -91,6 +91,26 @@ test "load refuses a line that has no query, or a bad id or encoding" with scena
   })
 }
 
+test "a slip in a query is refused, and isn't saved as a skill" with scenarios {
+  with_store(() => {
+    (query, column) = each(
+      ("rust and -php", 10),
+      ("rust,go", 1),
+      ("salary>100000", 1),
+      ("'rust'", 1),
+      ("not ‘php’", 5),
+    )
+
+    reason = "such a skill needs double quotes, at column {column} of the query\n"
+    saved = run_command("save j \"{query}\"")
+    expect saved.exit_code == 1 and saved.stderr.ends_with(reason)
+
+    loaded = run_command("load -", input: "ok rust\nj {query}\n")
+    expect loaded.exit_code == 1 and loaded.stderr.ends_with(reason)
+    expect loaded.stderr.starts_with("standing: line 2: ") and output("list") == ""
+  })
+}
+
 test "whatever fails, searches are changed wholly or not at all" with scenarios {
   with_store(() => {
     succeed("load -", "a go\nb sql")
