@@ -1,4 +1,5 @@
 import json
+import unicode
 import ./profiles
 import ./samples { Wish }
 
@@ -24,4 +25,59 @@ test "a skill is the same skill, whichever spaces the search and the profile hav
 
 test "a tab or a line break in a search is refused, and isn't taken for a space" {
   expect QueryText("a{each('\t', '\n', '\u{85}', '\u{2028}')}or b") fails _
+}
+
+fn is_accepted(written: Str) -> Bool {
+  _ = QueryText(written) catch _ { return false }
+  true
+}
+
+// Characters of each kind, and where the ticket lets them stand in a skill that has no quotes.
+table Sign     | text: Str | may_begin: Bool | may_follow: Bool {
+  letter       | "x"       | true            | true
+  capital      | "É"       | true            | true
+  ideograph    | "語"      | true            | true
+  length_mark  | "ー"      | true            | true
+  digit        | "7"       | true            | true
+  arabic_digit | "٣"       | true            | true
+  dot          | "."       | true            | true
+  accent       | "\u{301}" | false           | true
+  vowel_sign   | "\u{93f}" | false           | true
+  iota_below   | "\u{345}" | false           | true
+  plus         | "+"       | false           | true
+  hash         | "#"       | false           | true
+  slash        | "/"       | false           | true
+  underscore   | "_"       | false           | true
+  hyphen       | "-"       | false           | true
+  comma        | ","       | false           | false
+  ampersand    | "&"       | false           | false
+  curly_quote  | "’"       | false           | false
+  dash         | "–"       | false           | false
+  square       | "²"       | false           | false
+  emoji        | "🦀"      | false           | false
+}
+
+test "wherever a skill stands, it needs quotes just if it breaks the rule" (
+  first: Sign,
+  rest: List<Sign>,
+  wish: Wish,
+) {
+  skill = first.text + rest.map(sign => sign.text).join("")
+  is_plain = first.may_begin and rest.all(sign => sign.may_follow)
+  for place in ["@", "not @", "(@)", "{wish.text()} and @", "not (@ or {wish.text()})"] {
+    expect is_accepted(place.replace("@", skill)) == is_plain
+
+    quoted = saved_query(place.replace("@", "\"{skill}\""))
+    if is_plain { expect saved_query(place.replace("@", skill)) == quoted }
+  }
+}
+
+test "no other punctuation or symbol gets into a skill that has no quotes" {
+  for code in 0..0x20000 {
+    c = Char.of(u32(code)) else continue
+    if not unicode.is_punctuation_or_symbol(c) { continue }
+
+    expect is_accepted("{c}a") == (c == '.')
+    expect is_accepted("a{c}") == (c is '+' | '#' | '.' | '/' | '_' | '-')
+  }
 }
