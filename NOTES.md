@@ -4,10 +4,8 @@
 - **Should a store notice files from another copy of it?** Today it may not, against rules 3 to 5.
   Another store's log passes if its records line up. A copy made of hard links (`cp -al`) shares the
   log, so recording in one overwrites the other's.
-- **Should a skill that looks like a mistake be refused?** Today any punctuation or invisible
-  character is part of the word, so that `c++` works. So `-php`, `'rust'`, `rust,go` and
-  `salary:1..5` are each saved as one skill, which nobody has. Likewise, a byte-order mark in the
-  middle of a file for `load` becomes part of an id.
+- **Should an invisible character count?** Today it's part of the word. Likewise, a byte-order mark
+  in the middle of a file for `load` becomes part of an id.
 
 ## Rules that must always hold
 1. A profile matches exactly the searches that testing each one would find, including searches made
@@ -18,10 +16,13 @@
 4. A search or a match that has been acknowledged is never lost, and a removed search never returns.
 5. A damaged file is reported. It's never taken for an empty one, or for other data.
 6. Commands that run at the same time don't lose or repeat each other's work.
+7. Every search that an earlier version saved can still be read.
 
 ## Other rules that a user would notice
 - An id is one word with no control characters, and its case counts. Skills and keywords ignore case,
   and skills also ignore extra spaces. A query can't name a skill that has a double quote in it.
+- Outside quotes, a digit is a decimal one, so `²` needs quotes. A refusal gives the column where the
+  skill starts. A search that was saved without the quotes that it now needs keeps its meaning.
 - Any kind of space, such as a no-break one, counts as a plain space, and a search is saved with plain
   ones. If `list` shows an older search with another kind next to a keyword, save it again: until
   then the two words are read as one skill.

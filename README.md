@@ -41,9 +41,13 @@ The store is the folder standing-store, or the one that `--store DIR` names.
 | `status` | Prints the totals and the files |
 | `invent searches\|profiles COUNT [--seed N]` | Prints made-up input |
 
-A query joins skills with `not`, `and` and `or`, which bind in that order, and parentheses. Quote a
-skill that has a space or is a keyword, as in `"machine learning"`. A range is `salary 90000..140000`,
-`salary 90000..` or `salary ..140000`, and includes its ends.
+A query joins skills with `not`, `and` and `or`, which bind in that order, and parentheses. A range
+is `salary 90000..140000`, `salary 90000..` or `salary ..140000`, and includes its ends.
+
+Outside double quotes, a skill begins with a letter, a digit or a dot. It holds only letters, digits
+and combining marks, of any script, and `+ # . / _ -`. So `c++`, `c#`, `.net`, `ci/cd` and `日本語` need
+no quotes. Any other skill is refused without them, such as `"r&d"`, `"machine learning"` or a
+keyword. That catches slips like `-php` and `rust,go`, but not all: `rust/go` is one skill.
 
 The exit code is 1 for a refused search, id or profile, 2 for a wrong command line, such as one with
 a malformed id, and 3 if the store or another file can't be used.

@@ -705,6 +705,23 @@ test "a skill that an earlier version filed with a no-break space is still found
   })
 }
 
+// The second version wrote these, with skills that now need quotes and have none.
+const saved_slips = embed "saved-slips/"
+
+test "a skill that was saved without the quotes that it now needs still works" with scenarios {
+  with_machine(() => {
+    for (name, contents) in saved_slips { write_file("standing-store/{name}", contents) }
+    if each(false, true) { succeed("merge") }
+    expect output("list")
+      == "comma\trust,go\tskill:rust,go\n"
+        + "curly\tnot ‘php’\teveryone\n"
+        + "minus\trust and -php\tskill:rust\n"
+        + "pay\tsalary>100000 or r&d\tskill:salary>100000, skill:r&d\n"
+    expect output("record", profile("a", "rust -php R&D") + profile("b", "rust,go ‘php’"))
+      == "1\ta\tcurly\n2\ta\tminus\n3\ta\tpay\n4\tb\tcomma\n"
+  })
+}
+
 test "made-up searches and profiles are valid, repeatable, and sometimes match" with scenarios {
   with_store(() => {
     searches = output("invent searches 100")

@@ -145,7 +145,7 @@ fn saved_text(edit segments: [Table], id: Str) -> Text? {
 }
 
 fn parse_saved(text: Str) -> Query {
-  syntax.parse(text) catch _ { panic("only a QueryText is saved, and it parses") }
+  syntax.parse(text, :saved) catch _ { panic("only a QueryText is saved, and it parses") }
 }
 
 // Makes a segment from rows that are added in the order of their ids.

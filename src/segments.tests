@@ -69,6 +69,9 @@ test "wherever a skill stands, it needs quotes just if it breaks the rule" (
 
     quoted = saved_query(place.replace("@", "\"{skill}\""))
     if is_plain { expect saved_query(place.replace("@", skill)) == quoted }
+
+    // An earlier version would have saved it either way.
+    expect parse_saved(place.replace("@", skill)) == quoted
   }
 }
 
