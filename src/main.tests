@@ -231,6 +231,13 @@ test "a no-break space is a space, in a search and in a profile" with scenarios 
   })
 }
 
+test "a zero-width space doesn't change a profile's skill" with scenarios {
+  with_store(() => {
+    succeed("load -", "php php\nno-php not php")
+    expect output("record", profile("ada", "php\u{200b}")) == "1\tada\tphp\n"
+  })
+}
+
 test "a search is filed under the term that the fewest profiles have had" with scenarios {
   with_store(() => {
     succeed("record", profile("a", "sql go") + profile("b", "sql zig zig zig"))
