@@ -729,6 +729,36 @@ test "a skill that was saved without the quotes that it now needs still works" w
   })
 }
 
+// The second version wrote these too. Some skills are a keyword or nothing, but for an invisible
+// character. In `greek` and `split`, one comes between a letter and its accent.
+const saved_invisible = embed "saved-invisible/"
+
+test "a search that was saved with invisible characters ignores them" with scenarios {
+  (skill, expected) = each(
+    ("php", "php plain"),
+    ("ph\u{200e}p", "php plain"),
+    ("machine learning", "ml no-php"),
+    ("café", "no-php split"),
+    ("\u{1fb4}", "greek no-php"),
+    ("and", "keyword no-php"),
+    ("not", "keyword no-php"),
+    ("\u{200b}", "bare blank no-php"),
+    ("", "bare blank no-php"),
+    ("go", "no-php"),
+  )
+
+  with_machine(() => {
+    for (name, contents) in saved_invisible { write_file("standing-store/{name}", contents) }
+    succeed("remove gone")
+    expect output("status").contains("segment-000001")
+    if each(false, true) { succeed("merge") }
+    expect output("list").contains("php\tP\u{ad}HP\u{200b}\t")
+
+    found = output(each("preview", "record"), "\{\"id\":\"a\",\"skills\":[\"rust\",\"{skill}\"]}")
+    expect found.lines().filter_map(line => line.cut_last('\t').1).join(" ") == expected
+  })
+}
+
 test "made-up searches and profiles are valid, repeatable, and sometimes match" with scenarios {
   with_store(() => {
     searches = output("invent searches 100")

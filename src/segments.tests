@@ -84,3 +84,55 @@ test "no other punctuation or symbol gets into a skill that has no quotes" {
     expect is_accepted("a{c}") == (c is '+' | '#' | '.' | '/' | '_' | '-')
   }
 }
+
+table Invisible      | text: Str {
+  soft_hyphen        | "\u{ad}"
+  zero_width_space   | "\u{200b}"
+  left_to_right_mark | "\u{200e}"
+  right_to_left_mark | "\u{200f}"
+  word_joiner        | "\u{2060}"
+  byte_order_mark    | "\u{feff}"
+}
+
+// Puts each one before the character at its place, which wraps around.
+fn sprinkle(text: Str, extras: [(u8, Invisible)]) -> Text {
+  var pieces = text.char_list().map(c => "{c}")
+  for (place, extra) in extras {
+    pieces.insert(Int(place) % (pieces.size + 1), "{extra.text}")
+  }
+
+  pieces.join("")
+}
+
+fn text_or_refusal(written: Str) -> Text {
+  QueryText(written).text catch e { "refused: {e}" }
+}
+
+test "a query is saved or refused just as it would be without its invisible characters" (
+  wish: Wish,
+  extras: List<(u8, Invisible)>,
+) {
+  for plain in [wish.text(), "\t not \"a b\" or {wish.text()}\t", "not", "\"\"", "", "a or -b"] {
+    expect text_or_refusal(sprinkle(plain, extras)) == text_or_refusal(plain)
+  }
+}
+
+fn profile_with(skill: Str) -> profiles.Profile {
+  profiles.parse("\{\"id\":\"a\",\"skills\":[{json.quote(skill)}]}")
+}
+
+test "invisible characters don't change a skill, in a profile or in a search that's saved" (
+  signs: List<Sign>,
+  extras: List<(u8, Invisible)>,
+) {
+  for plain in [signs.map(sign => sign.text).join(""), " E\u{301} \u{a0}x ", "not", ""] {
+    expect profile_with(sprinkle(plain, extras)) == profile_with(plain)
+
+    // No version has saved a direction mark.
+    asked = sprinkle(plain, extras.filter(((_, extra)) => not extra.name.contains("_to_")))
+    expect parse_saved("\"{asked}\"").matches(profile_with(plain))
+    if not plain.has(' ') and asked != plain {
+      expect parse_saved(asked).matches(profile_with(plain))
+    }
+  }
+}
