@@ -4,12 +4,12 @@
 - **Should a store notice files from another copy of it?** Today it may not, against rules 3 to 5.
   Another store's log passes if its records line up. A copy made of hard links (`cp -al`) shares the
   log, so recording in one overwrites the other's.
-- **Should an invisible character count?** Today it's part of the word. Likewise, a byte-order mark
-  in the middle of a file for `load` becomes part of an id.
+- **Should a byte-order mark count?** Today one in the middle of a file for `load` joins an id.
 
 ## Rules that must always hold
 1. A profile matches exactly the searches that testing each one would find, including searches made
-   only of exclusions.
+   only of exclusions, and in old stores too. The six invisible characters that README.md lists
+   never change the answer.
 2. A search that requires several terms is filed under the rarest. A merge chooses again from the
    newest counts, and never changes what matches.
 3. The same search and profile are never recorded twice, whatever crashes or is sent again.
@@ -26,6 +26,9 @@
 - Any kind of space, such as a no-break one, counts as a plain space, and a search is saved with plain
   ones. If `list` shows an older search with another kind next to a keyword, save it again: until
   then the two words are read as one skill.
+- An older search keeps its invisible characters in `list`. If its skill is a keyword without them,
+  it's still a skill. If nothing is left, it's a skill that only a profile with a blank one has.
+- A refusal's column doesn't count invisible characters.
 - A profile needs `id` and `skills`, and may have a whole `salary` of 0 or more. Any other field is
   refused. A profile with no salary is in no range, so it fits `not salary 0..`.
 - A line that isn't a profile is reported and skipped. The rest are matched, and the exit code is 1.
@@ -34,7 +37,8 @@
 - A profile whose id comes again is matched again, as it is now, and only the new pairs are recorded.
 - A pair is two ids, also after a search is edited, or removed and saved again. So its employer
   doesn't hear about a profile a second time.
-- A profile adds to the counts once, with the terms that it first came with.
+- A profile adds to the counts once, with the terms that it first came with. What an earlier version
+  counted under a spelling with an invisible character stays there, which only affects filing.
 - The terms are skills, salary bands of 10,000, and `everyone`. A range counts as its bands if it
   touches at most 8. A search that needs no term is filed under `everyone`.
 - Of the parts joined by `and`, the one whose terms have the lowest total count is chosen. A tie goes

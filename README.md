@@ -49,6 +49,9 @@ and combining marks, of any script, and `+ # . / _ -`. So `c++`, `c#`, `.net`, `
 no quotes. Any other skill is refused without them, such as `"r&d"`, `"machine learning"` or a
 keyword. That catches slips like `-php` and `rust,go`, but not all: `rust/go` is one skill.
 
+Skills ignore the invisible characters U+00AD, U+200B, U+200E, U+200F, U+2060 and U+FEFF, in profiles
+and in searches. A new query has them dropped before it's read, and is saved without them.
+
 The exit code is 1 for a refused search, id or profile, 2 for a wrong command line, such as one with
 a malformed id, and 3 if the store or another file can't be used.
 

@@ -62,7 +62,7 @@ fn split_first_word(text: Str) -> (Str, Str) {
 }
 
 fn read_query(text: Str, line_number: Size?) -> QueryText {
-  QueryText(text.trim()) catch e {
+  QueryText(text) catch e {
     fail BadInput { line_number, message: "{e.message}, at column {e.column} of the query" }
   }
 }

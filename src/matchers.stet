@@ -37,7 +37,7 @@ pub fn Matcher.follow(edit self, store: Store) {
 
   self = Matcher { files, opened: store.open(files) }
   for segment in 0..files.size {
-    segments.each_misnamed_list(edit @opened, segment, (term, positions) => {
+    segments.each_misnamed_list(edit @opened[segment], (term, positions) => {
       @misnamed.get_or_insert(term, []).extend(positions.map(position => (segment, position)))
     })
   }

@@ -16,8 +16,24 @@ pub fn is_id(text: Str) -> Bool {
   not text.is_empty() and text.chars.all(c => not c.is_space() and not c.is_unsafe_to_print())
 }
 
-// Spellings of a skill that differ only in case or spacing have the same key.
-pub fn skill_key(spelling: Str) -> Text { unicode.words(unicode.name_key(spelling)).join(" ") }
+// Spellings of a skill that differ only in case, spacing or invisible characters have the same key.
+// Keys name the lists in a segment, so a change here needs a new `segments.version_key`.
+pub fn skill_key(spelling: Str) -> Text {
+  unicode.words(unicode.name_key(without_invisibles(spelling))).join(" ")
+}
+
+pub fn without_invisibles(text: Str) -> Text {
+  if text.is_ascii() { return text }
+
+  var kept = ""
+  for c in text.chars {
+    if c is not '\u{ad}' | '\u{200b}' | '\u{200e}' | '\u{200f}' | '\u{2060}' | '\u{feff}' {
+      kept.push_char(c)
+    }
+  }
+
+  kept
+}
 
 // Reads a line of JSON. An unknown field is refused, because a misspelled "salary" would lead to
 // wrong matches, and those can't be taken out of the log.

@@ -18,8 +18,8 @@ import ./terms { Term }
 const row_prefix = "s:"
 const list_prefix = "t:"
 
-// A segment ends with this key, and an empty list, unless the first version wrote it.
-const version_2_key = "v:2"
+// A segment ends with this key, and an empty list, unless an earlier version wrote it.
+const version_key = "v:3"
 
 // `filed_under` repeats what the lists say, so that a listing needn't read them.
 pub data Filed { text: Text, filed_under: List<Text> }
@@ -33,11 +33,11 @@ Listed is Bytes { is_saved = true }
 // A query's text, which is known to parse.
 pub type QueryText { pub readonly text: Text }
 
-// Other kinds of space become plain ones here, and not in the parser, since that has to go on
-// reading the texts that were saved with them.
+// Invisible characters are dropped here, and other kinds of space become plain ones. The parser
+// can't do that, since it has to go on reading the texts that were saved with them.
 pub fn QueryText.new(written: Str) -> QueryText {
   var text = ""
-  for c in written.chars {
+  for c in profiles.without_invisibles(written).trim().chars {
     text.push_char(if c.is_space() and not c.is_unsafe_to_print() { ' ' } else { c })
   }
 
@@ -108,16 +108,25 @@ pub fn listed_under(edit segment: Table, term: Term) -> List<Size> {
   segment.get<Listed>(list_prefix + term.key())?.positions else []
 }
 
-// The first version kept a space that isn't ASCII, such as a no-break one, inside a skill's name.
-// This visits a segment's lists that have such names, with the term that each one is for now.
-pub fn each_misnamed_list(edit segments: [Table], index: Size, visit: fn(Term, [Size])) {
-  if segments[index].find(version_2_key) is not none { return }
+// Earlier versions kept invisible characters in a skill's name, and the first kept a space that
+// isn't ASCII. This visits a segment's lists that have such names, each with a term that every
+// profile with that skill has now.
+pub fn each_misnamed_list(edit segment: Table, visit: fn(Term, [Size])) {
+  if segment.find(version_key) is not none { return }
 
   prefix = list_prefix + Term.skill("").key()
-  tables.each_merged<Listed>(edit segments[index..index + 1], prefix, (name, lists) => {
+  for position in segment.count_before(prefix)..segment.entry_count {
+    name = segment.key_with_prefix(position, prefix) else break
+    if name.is_ascii() { continue }
+
     key = profiles.skill_key(name)
-    if key != name { visit(:skill(key), lists[0].positions) }
-  })
+    if key == name { continue }
+
+    // A key spells ᾳ as αι, with any accent on the α. An invisible character kept the accent after
+    // the ι, so a name with that letter may not lead to the key that its skill has now.
+    term: Term = if name.contains("ι") { :everyone } else { :skill(key) }
+    visit(term, segment.value_at<Listed>(position).positions)
+  }
 }
 
 // Reads the search at a listed position of the first segment. Returns none if one of the others,
@@ -241,7 +250,7 @@ fn Builder.seal(edit self, edit store: Store) {
     @writer.add(list_prefix + term.key(), Listed { positions: @postings.lists[term] })
   }
 
-  @writer.add(version_2_key, Listed { positions: [] })
+  @writer.add(version_key, Listed { positions: [] })
   file = store.seal(:segment, edit @writer)
   store.manifest.segments.push(file)
 }

@@ -328,7 +328,7 @@ fn visit_key<T, E>(key: Str, values: List<T>, visit: fn(Str, List<T>) fails E) {
   visit(key, values)
 }
 
-fn Table.key_with_prefix(edit self, position: Size, prefix: Str) -> Text? {
+pub fn Table.key_with_prefix(edit self, position: Size, prefix: Str) -> Text? {
   if position == @entry_count { return none }
 
   key = @key_at(position)
