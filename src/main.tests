@@ -111,6 +111,13 @@ test "a slip in a query is refused, and isn't saved as a skill" with scenarios {
   })
 }
 
+test "two files that each begin with a byte-order mark can be joined for load" with scenarios {
+  with_store(() => {
+    succeed("load -", "\u{feff}a go\n" + "\u{feff}b sql\n")
+    succeed("remove a b")
+  })
+}
+
 test "whatever fails, searches are changed wholly or not at all" with scenarios {
   with_store(() => {
     succeed("load -", "a go\nb sql")
