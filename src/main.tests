@@ -118,6 +118,27 @@ test "two files that each begin with a byte-order mark can be joined for load" w
   })
 }
 
+// An empty file can have a mark too, so several may come in a row.
+table FilePiece | text: Str {
+  mark          | "\u{feff}"
+  blank_line    | "\r\n"
+  search        | "@ go\n"
+  indented      | "  @ go\n"
+  marked_id     | "x\u{feff}@\u{200b} go\n"
+  indented_mark | " \u{feff}@ go\n"
+}
+
+test "load ignores the marks that begin a line, and keeps any that's in an id" (
+  pieces: List<FilePiece>,
+) with scenarios {
+  lines = List.filled_by(pieces.size, i => pieces[i].text.replace("@", "s{i}"))
+  ids = lines.filter(line => line.contains(" go")).map(line => line.trim().trim_suffix(" go"))
+  with_store(() => {
+    succeed("load -", lines.join(""))
+    expect output("list") == ids.sorted().map(id => "{id}\tgo\tskill:go\n").join("")
+  })
+}
+
 test "whatever fails, searches are changed wholly or not at all" with scenarios {
   with_store(() => {
     succeed("load -", "a go\nb sql")
