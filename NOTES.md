@@ -4,7 +4,6 @@
 - **Should a store notice files from another copy of it?** Today it may not, against rules 3 to 5.
   Another store's log passes if its records line up. A copy made of hard links (`cp -al`) shares the
   log, so recording in one overwrites the other's.
-- **Should a byte-order mark count?** Today one in the middle of a file for `load` joins an id.
 
 ## Rules that must always hold
 1. A profile matches exactly the searches that testing each one would find, including searches made
@@ -55,6 +54,7 @@
   to twice as long as that batch took, and any change gives those ahead of it 0.1 s.
 - After exit code 3, the change or the last batch may or may not have been made. Repeating it is safe.
 - `load` refuses a file that has an id twice, and `remove` refuses an id that isn't saved.
+- `load` ignores byte-order marks at the start of any line. One that's anywhere else in an id stays.
 - `load` accepts a last line with no line break, so a file that's cut short can save half a query.
 - An older manifest that's put back may pass for a crash, which is an exception to rules 4 and 5.
 - `init` leaves a store alone, and refuses any other folder that isn't empty.

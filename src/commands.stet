@@ -41,7 +41,8 @@ pub fn load(folder: Path, file: Path?) {
   var searches = Map<Id, QueryText>(), line_number = 0
   io.reader_or_stdin(file).each_line(line => {
     line_number += 1
-    text = line.utf8() else fail BadInput { line_number, message: "it isn't UTF-8" }
+    written = line.utf8() else fail BadInput { line_number, message: "it isn't UTF-8" }
+    text = after_byte_order_marks(written)
     if text.is_blank() { return }
 
     (word, query) = split_first_word(text.trim())
@@ -54,6 +55,13 @@ pub fn load(folder: Path, file: Path?) {
   })
 
   change_and_merge(folder, (edit store) => segments.save(edit store, searches))
+}
+
+// Files that have been joined may each begin with one, even if they hold nothing else.
+fn after_byte_order_marks(line: Str) -> Str {
+  var rest = line
+  while rest.strip_prefix("\u{feff}") is some(shorter) { rest = shorter }
+  rest
 }
 
 fn split_first_word(text: Str) -> (Str, Str) {
