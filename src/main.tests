@@ -2,8 +2,9 @@
 import random
 import tasks
 import server/scenarios {
-  CommandResult, HostProcess, becomes_true, check_all_or_nothing, check_concurrent, power_loss,
-  read_file, read_file_bytes, remove_file, run_command, set_disk_fault, start_command, write_file,
+  CommandResult, HostProcess, becomes_true, check_all_or_nothing, check_concurrent, main_host,
+  power_loss, read_file, read_file_bytes, remove_file, run_command, set_disk_fault, start_command,
+  write_file,
 }
 import ./model { Model, Step }
 import ./samples { Person }
@@ -720,6 +721,82 @@ test "a store that an earlier version wrote still matches, counts and remembers"
     expect output("list").starts_with("both\tsql and go\tskill:sql\n")
     succeed("merge")
     expect output("list").starts_with("both\tsql and go\tskill:go\n")
+  })
+}
+
+fn copy_store(to: Str) {
+  main_host().edit_disk(
+    disk => for path in disk.files.keys() {
+      if path.strip_prefix("standing-store/") is some(name) {
+        disk.write_file("{to}/{name}", copy disk.files[path])
+      }
+    }
+  )
+}
+
+// The names are all as long, so that two stores' records line up.
+type Applicant = ann | ben | eve
+
+fn record_each(store: Str, applicants: [Applicant]) {
+  for who in applicants { succeed("--store {store} record", profile(who.name, "zig")) }
+}
+
+test "whatever two copies have recorded, one's log is never taken for the other's" (
+  is_old_store: Bool,
+  ours: (Applicant, List<Applicant>),
+  theirs: List<Applicant>,
+  has_same_ending: Bool,
+) with scenarios {
+  set_time_limit(120s)
+  with_store(() => {
+    if is_old_store {
+      for (name, contents) in saved_store { write_file("standing-store/{name}", contents) }
+    }
+
+    succeed("save zig zig")
+    succeed("record", cy)
+    copy_store("trial")
+    record_each("standing-store", [ours.0] + ours.1)
+    record_each("trial", theirs)
+    if has_same_ending {
+      for store in ["standing-store", "trial"] {
+        succeed("--store {store} record", profile("zoe", "zig"))
+      }
+    }
+
+    copy_store("backup")
+    before = output("log")
+    status = output("status")
+    foreign = read_file_bytes("trial/matches") else panic("it has recorded")
+    write_file("standing-store/matches", foreign)
+    damaged = CommandResult {
+      exit_code: 3,
+      stderr: "standing: \"standing-store/matches\" is damaged\n",
+    }
+
+    for after in [0, 1, 1000] { expect run_command("log --after {after}") == damaged }
+    for input in [profile("new", "zig"), profile("eve", "zig"), cy, ""] {
+      expect run_command("record", input: input) == damaged
+    }
+
+    expect read_file_bytes("standing-store/matches") == foreign and output("status") == status
+    expect output("--store backup log") == before
+    expect output("--store backup record", profile("new", "zig")).ends_with("\tnew\tzig\n")
+  })
+}
+
+test "a run that stays open notices that its log has been replaced" with scenarios {
+  with_store(() => {
+    succeed("save zig zig")
+    copy_store("trial")
+    record_each("trial", [:eve])
+    process = start_command("record")
+    process.type_text(profile("ann", "zig"))
+    expect becomes_true(1s, () => process.stdout() == "1\tann\tzig\n")
+
+    write_file("standing-store/matches", read_file_bytes("trial/matches") else panic("it has one"))
+    process.type_text(profile("ben", "zig"))
+    expect process.wait_for_exit(1s) == 3 and process.stdout() == "1\tann\tzig\n"
   })
 }
 

@@ -64,3 +64,62 @@ test "a sound record that's in another's place is noticed" {
   expect read_from(Mark {}, state) fails extents.Damaged { .. }
   expect open("store", state).searches_at(size, "b") fails extents.Damaged { .. }
 }
+
+// Returns the state of a log that ends with `ours`, and the bytes of a copy that has `theirs`
+// there.
+fn diverge(shared: [Id], ours: [Id], theirs: [Id]) -> (State, List<u8>) {
+  start = add_records(State {}, shared)
+  _ = add_records(start, theirs)
+  foreign = io.read("store/matches")
+  (add_records(start, ours), foreign)
+}
+
+fn numbered(prefix: Str, count: Size) -> List<Id> { List.filled_by(count, i => Id("{prefix}{i}")) }
+
+test "a log that's another's from any byte on gives no match, and takes none" {
+  (state, foreign) = diverge(["a"], ["b", "z"], each(["e", "z"], ["e", "z", "f"], ["e"]))
+  sound = io.read("store/matches")
+  for at in 0..=min(sound.size, foreign.size) {
+    mixed = sound[..at] + foreign[at..]
+    if mixed.starts_with(sound) { continue }
+
+    io.save("store/matches", mixed)
+    var shown = 0
+    expect each_match("store", Mark {}, state.end, (_, _, _) => {
+      shown += 1
+    }) fails extents.Damaged { .. }
+
+    expect add_records(state, ["c"]) fails extents.Damaged { .. }
+    expect shown == 0 and io.read("store/matches") == mixed
+  }
+}
+
+fn bytes_read() -> Int {
+  Disk.read_at.calls.sum(call => if call.result is some(:ok(count)) { count } else { 0 })
+}
+
+test "it takes few bytes to find that a long log is another's" {
+  (state, foreign) = diverge(numbered("a", 1000), ["b"], ["e"])
+  io.save("store/matches", foreign)
+  before = bytes_read()
+  expect read_from(Mark {}, state) fails extents.Damaged { .. }
+  expect add_records(state, ["c"]) fails extents.Damaged { .. }
+  expect bytes_read() - before < 200
+}
+
+test "a log that's replaced while it's being read shows none of the other's matches" {
+  (state, foreign) = diverge([], numbered("b", 4000), numbered("e", 4000))
+  replaced_at = each(1, 2, 4000)
+  expect each_match("store", Mark {}, state.end, (number, profile_id, _) => {
+    expect profile_id.starts_with("b")
+    if number == replaced_at { io.open_to_write("store/matches").write_at(0, foreign) }
+  }) fails extents.Damaged { .. }
+}
+
+test "a log that's replaced during a batch doesn't become this store's" {
+  (state, foreign) = diverge(["a"], ["b"], ["e"])
+  var writer = open("store", state)
+  io.open_to_write("store/matches").write_at(0, foreign)
+  _ = writer.add("c", ["x"])
+  expect writer.sync() fails _
+}
