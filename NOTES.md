@@ -1,9 +1,7 @@
 # Notes
 
 ## Open questions
-- **Should a store notice files from another copy of it?** Today it may not, against rules 3 to 5.
-  Another store's log passes if its records line up. A copy made of hard links (`cp -al`) shares the
-  log, so recording in one overwrites the other's.
+None.
 
 ## Rules that must always hold
 1. A profile matches exactly the searches that testing each one would find, including searches made
@@ -16,6 +14,7 @@
 5. A damaged file is reported. It's never taken for an empty one, or for other data.
 6. Commands that run at the same time don't lose or repeat each other's work.
 7. Every search that an earlier version saved can still be read.
+8. A log that another copy has rewritten is reported, never shown as this store's.
 
 ## Other rules that a user would notice
 - An id is one word with no control characters, and its case counts. Skills and keywords ignore case,
@@ -50,6 +49,10 @@
   matches that were never printed. A profile's new matches are in the order of the searches' ids.
 - `record` commits what has arrived, a buffer at a time. Each batch sees the searches as they are
   then. `preview` uses those that were saved when it started.
+- `record` reports another's log even if it has no input, and leaves that file as it is. A log counts as
+  another's even if that copy recorded the very same matches.
+- Whatever comes after this store's last match is taken for a crash's leftovers, even if a copy wrote
+  it. `log` doesn't show it, and `record` cuts it off. If the store has no match yet, that's any log.
 - Commands that are waiting for a batch go before the next one, in any order. `record` gives them up
   to twice as long as that batch took, and any change gives those ahead of it 0.1 s.
 - After exit code 3, the change or the last batch may or may not have been made. Repeating it is safe.

@@ -58,15 +58,21 @@ a malformed id, and 3 if the store or another file can't be used.
 ## The files
 - **segment-N** has searches, and their lists by term. It never changes once it's sealed.
 - **ledger-N** is sealed too. It has the terms' counts, and where each profile is in the log.
-- **matches** is the log, which only grows.
-- **manifest** names the live segments and ledgers, and says where the log ends. Replacing it is
-  what commits a change, so the log and the ledgers can't disagree after a crash.
+- **matches** is the log, which only grows. Each batch ends with a random stamp.
+- **manifest** names the live segments and ledgers, and has the log's end and last stamp. Replacing
+  it is what commits a change, so the log and the ledgers can't disagree after a crash.
 - **waiting-room** is an empty folder. Commands lock it to show that they're waiting for a turn.
 
 Small segments and ledgers merge by themselves. Everything is read through a checksum. Back up and
 restore the folder as a whole, while no command is changing it, and not by hard links. An older
 manifest that's put back may pass for a crash. The next `record` then cuts the later matches off the
 log, and gives their numbers to others.
+
+If another store or copy has replaced the log, or rewritten it from some point to its end, the stamp
+is gone. `log` and `record` then say that it's damaged, exit with 3, and print and add no match. That's
+what happens to one of two copies made by `cp -al` once both have recorded, and the matches that were
+written over are lost. A store from an earlier version has this check from its next recorded match
+on, and that version can't open a store once this one has changed it.
 
 With a million made-up searches, `load` took 5 s and `merge` 3 s. The merge cut the candidates for a
 profile from 105,000 to 27,000, of which 6,000 matched. A profile then took 12 ms in a run of 1,000,
@@ -83,7 +89,8 @@ file holds, a crash, or two commands at once. So each rule is proved in parts, a
   other searches' lists alone. A profile's matches are exactly the candidates that it fits.
 - No two terms have the same name in a file.
 
-Only tested: reading queries and profiles, writing the lists to segments and reading them back,
+Only tested: reading queries and profiles, which includes the skills that need quotes, invisible
+characters and older searches. Also writing the lists to segments and reading them back,
 passing over a row that a newer segment has replaced, and noticing new segments during a run.
 
 **Filing under the rarest.** Proved:
@@ -118,23 +125,28 @@ Only tested: writing the new table and putting it in the old ones' place, and wh
 - A table is cleared away only if the manifest doesn't have it, and its name is one that the store
   could have given by now.
 - A batch calls for the log's sync after its last record, and before it returns to be committed.
+- Before a batch cuts the log or adds to it, the file is locked, and the manifest's stamp is found at
+  its end. A reader hands on a group of records only if it finds that stamp after reading them.
 - A value is returned from a file only if its bytes have the expected checksum.
 - `log` starts at a point numbered no later than `--after`, and asks for all up to the manifest's end.
 
 Only tested: that the locks are held for long enough, that waiting commands get their turn, that
-what's acknowledged survives, that leftovers do get cleared away, that damage is reported, and what
-`log` prints.
+what's acknowledged survives, that leftovers do get cleared away, that damage is reported, that
+another copy's log never has the stamp, and what `log` prints.
 
 **Checked at run time:** checksums, that a table's keys are written in order, and that a record has
-the expected profile or number. Damage is noticed only when its part of a file is read. An older
-manifest, or another store's log whose records line up, would pass for sound (see NOTES.md).
+the expected profile or number. Damage is noticed only when its part of a file is read. Another
+store's records would pass for sound if they were spliced into the log, lined up, and left its end alone.
 
 **The tests:**
 - Generated and long seeded runs are compared with a plain model: the matches, the log, the totals,
   what each search is filed under, and the number of candidates.
 - Simulations kill the program, cut the power and fail the disk at its file operations, and run
   commands side by side.
-- Each byte of a small store is changed in turn, and stores from the first version are read.
-- Every kind of space is tried in searches and skills, and the bytes that a lookup reads are counted.
+- Each byte of a small store is changed in turn, and stores from earlier versions are read.
+- Every kind of space, punctuation and ignored character is tried in searches and skills.
+- A copy's log is put in a store's place from each byte on, during a batch and during a read. Two
+  hard-linked copies record at once.
+- The bytes that a lookup reads are counted, and so are those that it takes to notice another's log.
 - Scripts kill the built program and compare its log with a check of every search in Python, read a
   log of 15 MB from many points, send very long lines, and load two million searches.

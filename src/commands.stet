@@ -114,8 +114,12 @@ pub fn record(folder: Path, file: Path?) {
   var matcher = Matcher(), tally = Tally {}, new_count = 0
   var last_batch_time: Duration? = none
 
-  // This reports a missing store without waiting for input.
-  stores.view(folder, store => matcher.follow(store))
+  // This reports a missing store, or another's log, without waiting for input.
+  stores.view(folder, store => {
+    match_log.check(folder, store.manifest.log)
+    matcher.follow(store)
+  })
+
   refused = feeds.each_batch(file, batch => {
     // This is long enough for another run's batch, and for the commands that are waiting behind it.
     if last_batch_time is some(time) { stores.give_way(folder, patience: time * 2) }
@@ -126,7 +130,7 @@ pub fn record(folder: Path, file: Path?) {
     })
 
     last_batch_time = Clock.monotonic() - started
-    new_count += to.match_count - from.match_count
+    new_count += to.end.match_count - from.match_count
     print_matches(folder, from, to, after: from.match_count)
   })
 
@@ -137,14 +141,14 @@ pub fn record(folder: Path, file: Path?) {
 pub fn log(folder: Path, after: Size) {
   // It reads as far as the manifest says that the log goes.
   claim before print_matches(_, _, to, skipped) {
-    skipped == after and any stores.load(_) returned manifest { to == manifest.log.end }
+    skipped == after and any stores.load(_) returned manifest { to == manifest.log }
   }
 
   state = stores.view(folder, store => store.manifest.log)
-  print_matches(folder, state.mark_before(after), state.end, after)
+  print_matches(folder, state.mark_before(after), state, after)
 }
 
-fn print_matches(folder: Path, from: Mark, to: Mark, after: Size) {
+fn print_matches(folder: Path, from: Mark, to: match_log.State, after: Size) {
   // A later start would leave matches out.
   proved require from.match_count <= after
 

@@ -12,7 +12,7 @@ fn add_records(state: State, profile_ids: [Id]) -> State {
 
 fn read_from(from: Mark, state: State) -> List<Text> {
   var lines = List<Text>()
-  each_match("store", from, state.end, (number, profile_id, search_id) => {
+  each_match("store", from, state, (number, profile_id, search_id) => {
     lines.push("{number} {profile_id} {search_id}")
   })
 
@@ -57,12 +57,30 @@ test "a change to any byte, or a cut at any byte, is noticed" {
 test "a sound record that's in another's place is noticed" {
   state = add_records(State {}, ["a", "b", "c"])
   sound = io.read("store/matches")
-  size = sound.size / 3
+  size = (sound.size - state.stamp.size) / 3
   expect open("store", state).searches_at(size, "b") == ["x", "y"]
 
-  io.save("store/matches", sound[..size] + sound[2 * size..] + sound[size..2 * size])
+  io.save(
+    "store/matches",
+    sound[..size] + sound[2 * size..3 * size] + sound[size..2 * size] + state.stamp,
+  )
   expect read_from(Mark {}, state) fails extents.Damaged { .. }
   expect open("store", state).searches_at(size, "b") fails extents.Damaged { .. }
+}
+
+test "the matches before a damaged record are still shown" {
+  state = add_records(State {}, ["a", "b"])
+  var changed = io.read("store/matches")
+  changed[changed.size - state.stamp.size - 1] ^= 1
+  io.save("store/matches", changed)
+  var shown = List<Size>()
+  expect each_match(
+    "store",
+    Mark {},
+    state,
+    (number, _, _) => shown.push(number),
+  ) fails extents.Damaged { .. }
+  expect shown == [1, 2]
 }
 
 // Returns the state of a log that ends with `ours`, and the bytes of a copy that has `theirs`
@@ -85,9 +103,9 @@ test "a log that's another's from any byte on gives no match, and takes none" {
 
     io.save("store/matches", mixed)
     var shown = 0
-    expect each_match("store", Mark {}, state.end, (_, _, _) => {
-      shown += 1
-    }) fails extents.Damaged { .. }
+    expect each_match("store", Mark {}, state, (_, _, _) => { shown += 1 }) fails extents.Damaged {
+      ..,
+    }
 
     expect add_records(state, ["c"]) fails extents.Damaged { .. }
     expect shown == 0 and io.read("store/matches") == mixed
@@ -110,7 +128,7 @@ test "it takes few bytes to find that a long log is another's" {
 test "a log that's replaced while it's being read shows none of the other's matches" {
   (state, foreign) = diverge([], numbered("b", 4000), numbered("e", 4000))
   replaced_at = each(1, 2, 4000)
-  expect each_match("store", Mark {}, state.end, (number, profile_id, _) => {
+  expect each_match("store", Mark {}, state, (number, profile_id, _) => {
     expect profile_id.starts_with("b")
     if number == replaced_at { io.open_to_write("store/matches").write_at(0, foreign) }
   }) fails extents.Damaged { .. }
@@ -121,5 +139,5 @@ test "a log that's replaced during a batch doesn't become this store's" {
   var writer = open("store", state)
   io.open_to_write("store/matches").write_at(0, foreign)
   _ = writer.add("c", ["x"])
-  expect writer.sync() fails _
+  expect writer.sync() fails extents.Damaged { .. }
 }

@@ -6,13 +6,13 @@ import ./profiles { Id, Profile }
 import ./stores { Store }
 
 // The log's new records, and the ledger that will stop them from being repeated, become part of the
-// store by the same manifest. Returns the part of the log that was added.
+// store by the same manifest. Returns where the log ended before, and its new state.
 pub fn record(
   edit store: Store,
   edit matcher: Matcher,
   batch: [Profile],
   edit tally: Tally,
-) -> (Mark, Mark) {
+) -> (Mark, match_log.State) {
   // Whatever is added to the log is synced, and then named in the manifest with its ledger.
   claim before Writer.add(_, _, _) { Writer.sync never called and Ledger.seal never called }
   claim if succeeds {
@@ -32,7 +32,7 @@ pub fn record(
 
   store.manifest.log = log.sync()
   ledger.seal(edit store)
-  (start, store.manifest.log.end)
+  (start, store.manifest.log)
 }
 
 // Returns whether the profile had never been seen.
