@@ -267,6 +267,29 @@ test "a zero-width space doesn't change a profile's skill" with scenarios {
   })
 }
 
+test "skills with punctuation, quotes and invisible characters are loaded, listed and matched"
+    with scenarios {
+  with_store(() => {
+    searches = "\u{feff}a c++ and .net\n\u{feff}b \"r&d\" or ci/cd or objective-c\n"
+      + "c not\u{200b} php\u{200b}\nd php\ne 日本語 or \"-php\""
+    succeed("load -", searches)
+    expect output("list").lines() == [
+      "a\tc++ and .net\tskill:c++",
+      "b\t\"r&d\" or ci/cd or objective-c\tskill:r&d, skill:ci/cd, skill:objective-c",
+      "c\tnot php\teveryone",
+      "d\tphp\tskill:php",
+      "e\t日本語 or \"-php\"\tskill:日本語, skill:-php",
+    ]
+
+    profiles = profile("ada", `P\u00adHP\u200b`)
+      + profile("bo", `\u200ephp\u2060 R&D\u200f`)
+      + profile("cy", `-php \ufeffC++ .NET`)
+    expect output("record", profiles)
+      == "1\tada\td\n2\tbo\tb\n3\tbo\td\n4\tcy\ta\n5\tcy\tc\n6\tcy\te\n"
+    succeed("remove b")
+  })
+}
+
 test "a search is filed under the term that the fewest profiles have had" with scenarios {
   with_store(() => {
     succeed("record", profile("a", "sql go") + profile("b", "sql zig zig zig"))
