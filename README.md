@@ -72,11 +72,14 @@ If another store or copy has replaced the log, or rewritten it from some point t
 is gone. `log` and `record` then say that it's damaged, exit with 3, and print and add no match. That's
 what happens to one of two copies made by `cp -al` once both have recorded, and the matches that were
 written over are lost. A store from an earlier version has this check from its next recorded match
-on, and that version can't open a store once this one has changed it.
+on, and that version can't open a store once this one has changed it. Whatever a copy only adds after
+this store's last match passes for a crash's leftovers, and is never shown.
 
 With a million made-up searches, `load` took 5 s and `merge` 3 s. The merge cut the candidates for a
 profile from 105,000 to 27,000, of which 6,000 matched. A profile then took 12 ms in a run of 1,000,
 in 330 MB. A run keeps the searches that it has read in memory, and a merge the file that it writes.
+Until a segment from an earlier version is merged, a run starts by looking through its skills' names,
+which took 70 ms for a million of them.
 
 ## What's proved, and what's tested
 The proofs are about one step at a time, in memory or in the calls that it makes. None covers what a
@@ -90,8 +93,8 @@ file holds, a crash, or two commands at once. So each rule is proved in parts, a
 - No two terms have the same name in a file.
 
 Only tested: reading queries and profiles, which includes the skills that need quotes, invisible
-characters and older searches. Also writing the lists to segments and reading them back,
-passing over a row that a newer segment has replaced, and noticing new segments during a run.
+characters and older searches. Also writing the lists to segments and reading them back, passing
+over a row that a newer segment has replaced, and noticing new segments during a run.
 
 **Filing under the rarest.** Proved:
 - The chosen terms are together no more common than any skill, `or` group or narrow salary range

@@ -133,6 +133,7 @@ pub fn Writer.sync(edit self) -> State {
 
   if @state.end.at == @found.end.at { return @state }
 
+  // allow(slow-guard): it checks 32 characters, once for a batch.
   @state.stamp = @append(Id(codec.hex(Random.bytes(16))), [])
   @file.sync()
 
@@ -152,6 +153,10 @@ pub fn State.mark_before(self, match_count: Size) -> Mark {
 // Visits the number, profile and search of each match from a point to the log's end. It needs no
 // lock, since this store never changes anything before that end.
 pub fn each_match<E>(folder: Path, from: Mark, state: State, visit: fn(Size, Str, Str) fails E) {
+  // Records are only read in groups that are then checked against this state's stamp.
+  claim never uses extents.read except [read_own_records, visit]
+  claim before read_own_records(_, _, expected) { expected == state }
+
   if from == state.end { return }
 
   file = io.open("{folder}/matches")

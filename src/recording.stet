@@ -19,6 +19,9 @@ pub fn record(
     Ledger.seal returned _ and any Writer.sync(_) returned synced { store.manifest.log == synced }
   }
 
+  // The log is checked against the manifest's stamp.
+  claim before match_log.open(_, state, _) { state == (old store).manifest.log }
+
   start = store.manifest.log.end
   var log = match_log.open(store.folder, store.manifest.log), ledger = ledgers.open(store)
   matcher.follow(store)
