@@ -9,12 +9,19 @@ None.
    never change the answer.
 2. A search that requires several terms is filed under the rarest. A merge chooses again from the
    newest counts, and never changes what matches.
-3. The same search and profile are never recorded twice, whatever crashes or is sent again.
+3. The same search and profile are never recorded twice, whatever crashes or is sent again, and
+   whichever of `record` and `catch-up` finds them, also when they run at once.
 4. A search or a match that has been acknowledged is never lost, and a removed search never returns.
 5. A damaged file is reported. It's never taken for an empty one, or for other data.
 6. Commands that run at the same time don't lose or repeat each other's work.
 7. Every search that an earlier version saved can still be read.
 8. A log that another copy has rewritten is reported, never shown as this store's.
+9. The board has just the latest accepted profile of each person who hasn't since been withdrawn,
+   through crashes and merges. `find` and `catch-up` give exactly what testing each of those would.
+10. Once `withdraw` has succeeded, no new match is logged for that person until they're sent again,
+    even by a catch-up that's under way.
+11. Once `merge` has succeeded, the files hold only the id and the pairs of a profile that was
+    withdrawn or replaced before it. The counts that earlier versions made are the one exception.
 
 ## Other rules that a user would notice
 - An id is one word with no control characters, and its case counts. Skills and keywords ignore case,
@@ -31,12 +38,19 @@ None.
   refused. A profile with no salary is in no range, so it fits `not salary 0..`.
 - A line that isn't a profile is reported and skipped. The rest are matched, and the exit code is 1.
 - Parentheses and `not` can nest 100 deep.
-- A search isn't matched against earlier profiles, unless they're sent again.
+- A search isn't matched against earlier profiles, unless it's caught up or they're sent again.
 - A profile whose id comes again is matched again, as it is now, and only the new pairs are recorded.
+  Each version in one input is matched, and the last stays on the board.
+- A profile is unchanged if it has the same salary and skills, however those are ordered or spelled.
+- `withdraw` counts an id that's given twice once. Someone whom only an earlier version recorded isn't
+  on the board, so it refuses them.
 - A pair is two ids, also after a search is edited, or removed and saved again. So its employer
   doesn't hear about a profile a second time.
-- A profile adds to the counts once, with the terms that it first came with. What an earlier version
-  counted under a spelling with an invisible character stays there, which only affects filing.
+- Each profile on the board counts once, with the terms that it has now. What earlier versions counted
+  is added to that, so someone whom they recorded counts twice once they're sent again. `status` says
+  how many profiles a segment was filed by in the same way.
+- What an earlier version counted under a spelling with an invisible character stays there, which only
+  affects filing.
 - The terms are skills, salary bands of 10,000, and `everyone`. A range counts as its bands if it
   touches at most 8. A search that needs no term is filed under `everyone`.
 - Of the parts joined by `and`, the one whose terms have the lowest total count is chosen. A tie goes
@@ -49,12 +63,15 @@ None.
   matches that were never printed. A profile's new matches are in the order of the searches' ids.
 - `record` commits what has arrived, a buffer at a time. Each batch sees the searches as they are
   then. `preview` uses those that were saved when it started.
-- `record` reports another's log even if it has no input, and leaves that file as it is. A log counts as
-  another's even if that copy recorded the very same matches.
+- `catch-up` goes through the board once, in the order of the ids, and checks the ids that it was given
+  in its first batch. A search that's saved or edited meanwhile is only matched against the rest.
+- `record` and `catch-up` report another's log even if they have no profile to match, and leave that
+  file as it is. A log counts as another's even if that copy recorded the very same matches.
 - Whatever comes after this store's last match is taken for a crash's leftovers, even if a copy wrote
-  it. `log` doesn't show it, and `record` cuts it off. If the store has no match yet, that's any log.
-- Commands that are waiting for a batch go before the next one, in any order. `record` gives them up
-  to twice as long as that batch took, and any change gives those ahead of it 0.1 s.
+  it. `log` doesn't show it, and the next batch cuts it off. If the store has no match yet, that's any log.
+- Commands that are waiting for a batch go before the next one, in any order. `record` and `catch-up`
+  give them up to twice as long as that batch took, and any change gives those ahead of it 0.1 s.
+- `merge` exits with 3 if it can't remove a file that it has replaced. Other changes only warn.
 - After exit code 3, the change or the last batch may or may not have been made. Repeating it is safe.
 - `load` refuses a file that has an id twice, and `remove` refuses an id that isn't saved.
 - `load` ignores byte-order marks at the start of any line. One that's anywhere else in an id stays.
