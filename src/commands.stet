@@ -167,6 +167,7 @@ pub fn status(folder: Path) {
     add("searches: {manifest.search_count}\n")
     add("profiles: {manifest.profile_count}\n")
     add("matches: {manifest.log.end.match_count}\n")
+    add("board: {manifest.board_count}\n")
     add("segments: {manifest.segments.size}\n")
     for file in manifest.segments {
       counted = file.profile_count.with_noun("profile", "profiles")

@@ -1,6 +1,8 @@
-// Ledgers are the sealed tables that remember profiles. Each has what some batches added: where
-// each profile's records are in the match log, and how many of the new profiles had each term.
+// Ledgers are the sealed tables that remember profiles. Each has what some batches added: their
+// changes to the board, where each profile's records are in the match log, and how many of the new
+// profiles had each term.
 import bytes { Bytes }
+import ./boards
 import ./profiles { Id, Profile }
 import ./stores { Store }
 import ./tables { Section, Table }
@@ -16,11 +18,15 @@ data Count { profiles: Size }
 Records is Bytes { is_saved = true }
 Count is Bytes { is_saved = true }
 
+// What the sealed ledgers have on the board for a person, and what's to take its place.
+data Change { was: Profile?, now: Profile? }
+
 // The store's ledgers, and the additions that will be its next.
 pub unique type Ledger {
   sealed: List<Table>,
   added: Map<Id, List<Size>> = Map(),
   added_counts: Map<Text, Size> = Map(),  // By the term's key.
+  changes: Map<Id, Change> = Map(),
 }
 
 spec fn added_count(ledger: Ledger, term: Term) -> Int {
@@ -94,6 +100,22 @@ pub fn Ledger.add_profile(edit self, profile: Profile) {
   }
 }
 
+// Puts the profile on the board, in place of any that has its id. An id that `is_new` to the store
+// can't be there, which saves looking for it.
+pub fn Ledger.keep(edit self, profile: Profile, is_new: Bool) {
+  @change(profile.id, was: if is_new { none } else { @on_board(profile.id) }, now: profile)
+}
+
+fn Ledger.on_board(edit self, id: Id) -> Profile? {
+  if @changes.get(id) is some(change) { change.now } else { boards.look_up(edit @sealed, id) }
+}
+
+// A profile that ends up as the sealed ledgers have it needs no row, so the store doesn't grow.
+fn Ledger.change(edit self, id: Id, was: Profile?, now: Profile?) {
+  sealed = if @changes.swap_remove(id) is some(earlier) { earlier.was } else { was }
+  if now != sealed { @changes[id] = Change { was: sealed, now } }
+}
+
 pub fn Ledger.add_record(edit self, id: Id, offset: Size) {
   claim keeps_records(old self, self) and includes(@added.get(id), [offset])
 
@@ -119,9 +141,15 @@ pub fn Ledger.seal(self, edit store: Store) {
     }
   }
 
-  if @added.is_empty() { return }
+  if @added.is_empty() and @changes.is_empty() { return }
 
   var writer = tables.Writer()
+  for id in @changes.keys().sorted() {
+    change = @changes[id]
+    boards.add_row(edit writer, id, change.now)
+    store.manifest.board_count += Int(change.now is not none) - Int(change.was is not none)
+  }
+
   ids = @added.keys().sorted()
   prove every id, _ in @added { ids.has(id) }
   for done, id in ids {
@@ -157,6 +185,7 @@ pub fn merge(edit store: Store, first: Size) {
 
   replaced = store.manifest.ledgers.split_off(first)
   var opened = store.open(replaced), writer = tables.Writer()
+  boards.merge_rows(edit opened, edit writer)
   merge_records(edit opened, edit writer)
   merge_counts(edit opened, edit writer)
 

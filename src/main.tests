@@ -251,6 +251,41 @@ fn profile(id: Str, skills: Str) -> Text {
   "\{\"id\":\"{id}\",\"skills\":[{skills.words().map(skill => "\"{skill}\"").join(",")}]}\n"
 }
 
+// Every file in the store's folder.
+fn store_files() -> Map<Text, List<u8>> {
+  var files = Map<Text, List<u8>>()
+  main_host().edit_disk(
+    disk => for path in disk.files.keys() {
+      if path.starts_with("standing-store/") { files[path] = disk.files[path] }
+    }
+  )
+
+  files
+}
+
+test "the board has each profile that record accepts, whether or not it matched" with scenarios {
+  with_store(() => {
+    succeed("save x go")
+    succeed("preview", cy)
+    expect run_command("record", input: ada + bob + `{"id":"dee"}` + "\n" + ada).exit_code == 1
+    expect output("status").starts_with("searches: 1\nprofiles: 2\nmatches: 1\nboard: 2\nsegments")
+  })
+}
+
+test "a profile that's sent again unchanged changes no file" with scenarios {
+  with_store(() => {
+    succeed("save x go")
+    succeed("record", profile("a", "zig") + bob)
+    succeed("record", profile("a", "go sql"))
+    if each(false, true) { succeed("merge") }
+    before = store_files()
+    succeed("record", bob + profile("a", "go sql"))
+    succeed("record", profile("a", "SQL Go go"))
+    succeed("record", profile("a", "php") + profile("a", "go sql"))
+    expect store_files() == before
+  })
+}
+
 test "a no-break space is a space, in a search and in a profile" with scenarios {
   with_store(() => {
     succeed("load -", "ml \"machine learning\"\nno-ml not \"machine learning\"")
@@ -448,7 +483,7 @@ fn check_against(edit model: Model, visitor: Person, ballast_count: Int) {
   status = output("status")
   expect status.starts_with(
     "searches: {model.searches.size + ballast_count}\nprofiles: {model.counted.size}\n"
-      + "matches: {model.pairs.size}\n"
+      + "matches: {model.pairs.size}\nboard: {model.counted.size}\n"
   )
 
   model.follow(status.words().filter(word => word.starts_with("segment-")).map(word => "{word}"))

@@ -30,6 +30,7 @@ pub data Model {
   pairs: List<(ProfileId, SearchId)> = [],
   seen: Set<ProfileId> = Set(),
   counted: List<Person> = [],
+  board: Map<ProfileId, Person> = Map(),
 }
 
 pub fn Model.save(edit self, id: SearchId, wish: Wish) {
@@ -57,6 +58,7 @@ pub fn Model.candidate_count(self, person: Person) -> Int {
 
 pub fn Model.record(edit self, id: ProfileId, person: Person) {
   if @seen.add(id) { @counted.push(person) }
+  @board[id] = person
   for search in @matches(person) { @pairs.push_unique((id, search)) }
 }
 

@@ -1,12 +1,13 @@
-// Matches a batch of profiles, and records the pairs that are new.
+// Matches a batch of profiles, records the pairs that are new, and keeps the profiles on the board.
 import ./ledgers { Ledger }
 import ./match_log { Mark, Writer }
 import ./matchers { Matcher, Tally }
 import ./profiles { Id, Profile }
 import ./stores { Store }
 
-// The log's new records, and the ledger that will stop them from being repeated, become part of the
-// store by the same manifest. Returns where the log ended before, and its new state.
+// The log's new records, and the ledger that has the profiles and will stop the records from being
+// repeated, become part of the store by the same manifest. Returns where the log ended before, and
+// its new state.
 pub fn record(
   edit store: Store,
   edit matcher: Matcher,
@@ -31,6 +32,7 @@ pub fn record(
     tally.add(matches)
     is_new = record_profile(edit log, edit ledger, profile, matches.search_ids)
     if is_new { store.manifest.profile_count += 1 }
+    ledger.keep(profile, is_new)
   }
 
   store.manifest.log = log.sync()

@@ -22,6 +22,7 @@ pub data Manifest {
   ledgers: List<TableFile> = [],
   profile_count: Size = 0,
   log: match_log.State = match_log.State {},
+  board_count: Size = 0,
 }
 
 pub Manifest is Bytes { is_saved = true }

@@ -1,0 +1,46 @@
+// The board: the latest profile of each person, which the ledgers keep.
+//
+// A ledger has a row for each profile that its batches changed. Of the rows for one id, the newest
+// ledger's counts.
+import bytes { Bytes }
+import ./profiles { Id, Profile, Salary }
+import ./tables { Table }
+
+// This sorts before the ledgers' other prefixes, so the rows are written first.
+const row_prefix = "b:"
+
+data Details { skills: List<Text>, salary: Salary? }
+
+type Row = kept(Details) | withdrawn
+Row is Bytes { is_saved = true }
+
+fn row_of(profile: Profile?) -> Row {
+  kept = profile else return :withdrawn
+  :kept(Details { skills: kept.skills.keys(), salary: kept.salary })
+}
+
+fn Row.profile(self, id: Id) -> Profile? {
+  :kept(details) = self else return none
+  Profile { id, skills: Set.of(details.skills), salary: details.salary }
+}
+
+// Returns none if this person isn't on the board.
+pub fn look_up(edit ledgers: [Table], id: Id) -> Profile? {
+  for edit ledger in reverse ledgers {
+    if ledger.get<Row>(row_prefix + id) is some(row) { return row.profile(id) }
+  }
+
+  none
+}
+
+// Rows have to be added in the order of their ids. One with no profile hides the older ledgers'.
+pub fn add_row(edit writer: tables.Writer, id: Id, profile: Profile?) {
+  writer.add(row_prefix + id, row_of(profile))
+}
+
+// Writes each id's newest row.
+pub fn merge_rows(edit ledgers: [Table], edit writer: tables.Writer) {
+  tables.each_merged<Row>(edit ledgers, row_prefix, (id, rows) => {
+    writer.add(row_prefix + id, rows[rows.size - 1])
+  })
+}
