@@ -33,6 +33,13 @@ pub fn look_up(edit ledgers: [Table], id: Id) -> Profile? {
   none
 }
 
+// Visits the profiles in the order of their ids.
+pub fn each_profile<E>(edit ledgers: [Table], visit: fn(Profile) fails E) {
+  tables.each_merged<Row>(edit ledgers, row_prefix, (id, rows) => {
+    if rows[rows.size - 1].profile(Id(id)) is some(profile) { visit(profile) }
+  })
+}
+
 // Rows have to be added in the order of their ids. One with no profile hides the older ledgers'.
 pub fn add_row(edit writer: tables.Writer, id: Id, profile: Profile?) {
   writer.add(row_prefix + id, row_of(profile))

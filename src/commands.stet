@@ -3,6 +3,7 @@
 import io
 import random
 import system
+import ./boards
 import ./feeds
 import ./made_up
 import ./match_log { Mark }
@@ -136,6 +137,14 @@ pub fn record(folder: Path, file: Path?) {
 
   Log.line("{tally}, new: {new_count}")
   if refused > 0 { fail RefusedProfiles { count: refused } }
+}
+
+pub fn find(folder: Path, written: Str) {
+  query = read_query(written, none).query()
+  var opened = stores.view(folder, store => store.open(store.manifest.ledgers))
+  io.with_stdout(add => boards.each_profile(edit opened, profile => {
+    if query.matches(profile) { add("{profile.id}\n") }
+  }))
 }
 
 pub fn log(folder: Path, after: Size) {

@@ -22,6 +22,7 @@ type Command =
   | list  // print each search, and the terms that it's filed under
   | record(profiles: cli.FileOrDash?)  // match profiles, and log and print the pairs that are new
   | preview(profiles: cli.FileOrDash?)  // print what profiles match, and record nothing
+  | find(query: Text)  // print the id of each profile on the board that fits a query
   | log(LogOptions)  // print the match log
   | merge  // merge all the segments, and file every search by the newest counts
   | status  // show the store's files and totals
@@ -59,6 +60,7 @@ fn run(options: Options) -> u8 {
     :list => commands.list(folder)
     :record(file) => commands.record(folder, file?.path())
     :preview(file) => commands.preview(folder, file?.path())
+    :find(query) => commands.find(folder, query)
     :log(log) => commands.log(folder, log.after)
     :merge => commands.merge(folder)
     :status => commands.status(folder)

@@ -243,7 +243,7 @@ test "whatever fails, a batch is recorded wholly or not at all, and never twice"
   with_store(() => {
     succeed("load -", some_searches)
     succeed("record", each("", ada))
-    check_all_or_nothing("record", input: ada + bob + cy, reads: ["log", "status"])
+    check_all_or_nothing("record", input: ada + bob + cy, reads: ["log", "status", find_everyone])
   })
 }
 
@@ -283,6 +283,30 @@ test "a profile that's sent again unchanged changes no file" with scenarios {
     succeed("record", profile("a", "SQL Go go"))
     succeed("record", profile("a", "php") + profile("a", "go sql"))
     expect store_files() == before
+  })
+}
+
+const find_everyone = "find 'go or not go'"
+
+test "find prints who fits as they are now, in the order of the ids, and changes nothing"
+    with scenarios {
+  with_store(() => {
+    expect run_command("find go") == CommandResult {}
+    succeed("record", ["é", "b", "a9", "Z", "a10", "a"].map(id => profile(id, "go")).join(""))
+    succeed("record", ada + profile("b", "sql") + profile("a", "zig") + profile("a", "go php"))
+    before = store_files()
+    expect output("find Go") == "Z\na\na10\na9\nada\né\n"
+    expect output("find 'not\u{a0}go\u{200b} or php or salary 120000..'") == "a\nada\nb\n"
+    expect run_command("find zig") == CommandResult {}
+    expect store_files() == before
+  })
+}
+
+test "find refuses a query just as save does" with scenarios {
+  query = each("rust and -php", "(go", "", "not", "a\tb", "salary 2..1")
+  with_store(() => {
+    refusal = run_command("find '{query}'")
+    expect refusal.exit_code == 1 and refusal == run_command("save x '{query}'")
   })
 }
 
@@ -451,7 +475,7 @@ test "whatever fails, a merge loses nothing" with scenarios {
     succeed("remove web")
     succeed("record", ada + bob)
     write_file("profiles", ada + bob + cy)
-    check_all_or_nothing("merge", reads: ["list", "log", "preview profiles"])
+    check_all_or_nothing("merge", reads: ["list", "log", "preview profiles", find_everyone])
   })
 }
 
@@ -470,6 +494,10 @@ fn take_step(edit model: Model, step: Step) {
       for (id, person) in people { model.record(id, person) }
       input = people.map(((id, person)) => person.json(id.name)).join("\n")
       expect output("record", input) == model.log(after: before)
+    }
+    :find(wish) => {
+      found = output("find '{wish.text()}'").lines().filter(id => not id.starts_with("early-"))
+      expect found == model.find(wish).map(id => id.name)
     }
     :merge => {
       succeed("merge")
@@ -556,6 +584,7 @@ table Concurrent | arguments: Str {
   merge          | "merge"
   preview        | "preview profiles"
   list           | "list"
+  find           | "find 'not php'"
   log            | "log"
 }
 
@@ -577,6 +606,14 @@ test "a reader finds its files, though a merge is replacing them" with scenarios
     succeed("load -", some_searches)
     write_file("profiles", ada + bob)
     check_concurrent(each("list", "preview profiles"), "merge", reads: ["list"])
+  })
+}
+
+test "find sees one board, though a batch and its merge are replacing the ledgers" with scenarios {
+  with_store(() => {
+    succeed("record", profile("a", "go") + profile("z", "sql"))
+    write_file("swapped", profile("a", "sql") + profile("z", "go"))
+    check_concurrent("find go", "record swapped", reads: ["find go"])
   })
 }
 
@@ -722,6 +759,7 @@ table Reading | file: Str        | arguments: Str {
   merge       | "segment-000001" | "merge"
   count       | "ledger-000002"  | "save new go"
   recall      | "ledger-000002"  | "record profiles"
+  find        | "ledger-000002"  | "find go"
   log         | "matches"        | "log"
   repeat      | "matches"        | "record profiles"
 }

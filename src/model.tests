@@ -9,15 +9,17 @@ pub type Step =
   | save(SearchId, Wish)
   | remove(SearchId)
   | record(List<(ProfileId, Person)>)
+  | find(Wish)
   | merge
   | power_cut
 
 pub fn draw_step(edit rng: Rng) -> Step {
-  match rng.below(12) {
+  match rng.below(14) {
     0..=4 => :save(pick(edit rng, SearchId.all), draw_wish(edit rng, depth: rng.between(1, 3)))
     5..=8 => :record([(pick(edit rng, ProfileId.all), draw_person(edit rng))])
     9 => :remove(pick(edit rng, SearchId.all))
     10 => :merge
+    11..=12 => :find(draw_wish(edit rng, depth: rng.between(0, 2)))
     else => :power_cut
   }
 }
@@ -60,6 +62,10 @@ pub fn Model.record(edit self, id: ProfileId, person: Person) {
   if @seen.add(id) { @counted.push(person) }
   @board[id] = person
   for search in @matches(person) { @pairs.push_unique((id, search)) }
+}
+
+pub fn Model.find(self, wish: Wish) -> List<ProfileId> {
+  ProfileId.all.filter(id => @board.get(id) is some(person) and wish.is_met_by(person))
 }
 
 pub fn Model.list(self) -> Text {

@@ -45,6 +45,8 @@ pub fn QueryText.new(written: Str) -> QueryText {
   QueryText { text: text.trim() }
 }
 
+pub fn QueryText.query(self) -> Query { parse_saved(@text) }
+
 pub data UnknownSearch { id: Text }
 
 pub UnknownSearch is Shown {
