@@ -1,6 +1,6 @@
 // Ledgers are the sealed tables that remember profiles. Each has what some batches added: their
-// changes to the board, where each profile's records are in the match log, and how many of the new
-// profiles had each term.
+// changes to the board, where each profile's records are in the match log, and by how much each
+// term's count went up or down.
 import bytes { Bytes }
 import ./boards
 import ./profiles { Id, Profile }
@@ -13,7 +13,9 @@ const count_prefix = "t:"
 
 // A profile that matched nothing has an entry with no offsets.
 data Records { offsets: List<Size> }
-data Count { profiles: Size }
+
+// A term's count is the total of every ledger's, which includes what earlier versions counted.
+data Count { profiles: Int }
 
 Records is Bytes { is_saved = true }
 Count is Bytes { is_saved = true }
@@ -25,12 +27,14 @@ data Change { was: Profile?, now: Profile? }
 pub unique type Ledger {
   sealed: List<Table>,
   added: Map<Id, List<Size>> = Map(),
-  added_counts: Map<Text, Size> = Map(),  // By the term's key.
+  added_counts: Map<Text, Int> = Map(),  // By the term's key.
   changes: Map<Id, Change> = Map(),
 }
 
-spec fn added_count(ledger: Ledger, term: Term) -> Int {
-  ledger.added_counts.get(term.key()) else 0
+spec fn added_count(counts: Map<Text, Int>, term: Term) -> Int { counts.get(term.key()) else 0 }
+
+spec fn count_in(profile: Profile?, term: Term) -> Int {
+  Int(profile is some(kept) and terms.has_term(kept, term))
 }
 
 spec fn includes(all: List<Size>?, part: List<Size>?) -> Bool {
@@ -75,29 +79,12 @@ pub fn Ledger.records_of(edit self, id: Id) -> List<Size>? {
   if parts.is_empty() { none } else { parts.flatten() }
 }
 
-// This is only for a profile that's new, so that sending one again doesn't skew the counts.
-pub fn Ledger.add_profile(edit self, profile: Profile) {
-  proved require not @added.has(profile.id)
-  claim keeps_records(old self, self) and @added.has(profile.id)
+// Remembers an id that has never been seen, even if it matches nothing.
+pub fn Ledger.add_id(edit self, id: Id) {
+  proved require not @added.has(id)
+  claim keeps_records(old self, self) and @added.has(id)
 
-  // Each of its terms is counted once more, and no other is.
-  claim every term: Term {
-    added_count(self, term) == added_count(old self, term) + Int(terms.has_term(profile, term))
-  }
-
-  @added[profile.id] = []
-  own_terms = terms.of_profile(profile)
-  for done, term in own_terms {
-    invariant every other: Term {
-      added_count(self, other) == added_count(old self, other) + Int(own_terms[..done].has(other))
-    }
-
-    prove every other: Term { (other.key() == term.key()) == (other == term) } by {
-      terms.keys_differ(other, term)
-    }
-
-    @added_counts.get_or_insert(term.key(), 0) += 1
-  }
+  @added[id] = []
 }
 
 // Puts the profile on the board, in place of any that has its id. An id that `is_new` to the store
@@ -112,8 +99,38 @@ fn Ledger.on_board(edit self, id: Id) -> Profile? {
 
 // A profile that ends up as the sealed ledgers have it needs no row, so the store doesn't grow.
 fn Ledger.change(edit self, id: Id, was: Profile?, now: Profile?) {
+  // The old profile's terms stop counting, the new one's count once, and no other count changes.
+  claim every term: Term {
+    added_count(@added_counts, term)
+      == added_count(old @added_counts, term) - count_in(was, term) + count_in(now, term)
+  }
+
+  if was is some(profile) { count_terms(edit @added_counts, profile, step: -1) }
+  if now is some(profile) { count_terms(edit @added_counts, profile, step: 1) }
+
   sealed = if @changes.swap_remove(id) is some(earlier) { earlier.was } else { was }
   if now != sealed { @changes[id] = Change { was: sealed, now } }
+}
+
+fn count_terms(edit counts: Map<Text, Int>, profile: Profile, step: Int) {
+  claim every term: Term {
+    added_count(counts, term)
+      == added_count(old counts, term) + (if terms.has_term(profile, term) { step } else { 0 })
+  }
+
+  own_terms = terms.of_profile(profile)
+  for done, term in own_terms {
+    invariant every other: Term {
+      added_count(counts, other)
+        == added_count(old counts, other) + (if own_terms[..done].has(other) { step } else { 0 })
+    }
+
+    prove every other: Term { (other.key() == term.key()) == (other == term) } by {
+      terms.keys_differ(other, term)
+    }
+
+    counts.get_or_insert(term.key(), 0) += step
+  }
 }
 
 pub fn Ledger.add_record(edit self, id: Id, offset: Size) {
@@ -136,7 +153,7 @@ pub fn Ledger.seal(self, edit store: Store) {
   }
 
   claim if succeeds and not @added.is_empty() {
-    any Store.seal(_, _, _) returned file {
+    any Store.seal(_, _, _, _) returned file {
       store.manifest.ledgers == old store.manifest.ledgers + [file]
     }
   }
@@ -176,9 +193,9 @@ pub fn merge(edit store: Store, first: Size) {
     (old store).manifest.ledgers.slice(first, (old store).manifest.ledgers.size) == files
   }
 
-  claim before Store.seal(_, _, _) { merge_records returned _ and merge_counts returned _ }
+  claim before Store.seal(_, _, _, _) { merge_records returned _ and merge_counts returned _ }
   claim if succeeds {
-    any Store.seal(_, _, _) returned file {
+    any Store.seal(_, _, _, _) returned file {
       store.manifest.ledgers == (old store).manifest.ledgers.first_items(first) + [file]
     }
   }
@@ -281,10 +298,10 @@ pub fn Census.look_up(edit self, term: Term) {
 
   if @counts.profiles_with.has(term) { return }
 
-  var total: Size = 0
+  var total = 0
   for edit table in @sealed {
     if table.get<Count>(count_prefix + term.key()) is some(count) { total += count.profiles }
   }
 
-  @counts.profiles_with[term] = total
+  @counts.profiles_with[term] = Size(total)
 }

@@ -349,7 +349,7 @@ test "skills with punctuation, quotes and invisible characters are loaded, liste
   })
 }
 
-test "a search is filed under the term that the fewest profiles have had" with scenarios {
+test "a search is filed under the term that the fewest profiles have" with scenarios {
   with_store(() => {
     succeed("record", profile("a", "sql go") + profile("b", "sql zig zig zig"))
     succeed("record", profile("c", "sql go") + profile("b", "zig").repeat(3))
@@ -362,7 +362,7 @@ test "a search is filed under the term that the fewest profiles have had" with s
   })
 }
 
-// Leaves two ledgers. In all, 4 profiles have had go, 5 sql and 6 rust, but the older ledger has
+// Leaves two ledgers. In all, 4 profiles have go, 5 sql and 6 rust, but the older ledger has
 // fewest with sql, and the newer fewest with rust.
 fn record_two_ledgers() {
   older = ["go rust", "go rust", "rust", "rust", "rust sql"] + List.filled(30, "")
@@ -381,6 +381,17 @@ test "a term's count is the total of every ledger's, before and after they merge
     succeed("merge")
     expect output("status").contains("ledgers: 1\n")
     expect output("list") == "x\trust and sql and go\tskill:go\n"
+  })
+}
+
+test "a replaced profile's terms stop counting, before and after the ledgers merge" with scenarios {
+  with_store(() => {
+    record_two_ledgers()
+    succeed("record", ["old-2", "old-3", "old-4"].map(id => profile(id, "go")).join(""))
+    expect not output("status").contains("ledgers: 1\n")
+    if each(false, true) { succeed("merge") }
+    succeed("save x 'go and sql and rust'")
+    expect output("list") == "x\tgo and sql and rust\tskill:rust\n"
   })
 }
 
@@ -510,8 +521,9 @@ fn take_step(edit model: Model, step: Step) {
 fn check_against(edit model: Model, visitor: Person, ballast_count: Int) {
   status = output("status")
   expect status.starts_with(
-    "searches: {model.searches.size + ballast_count}\nprofiles: {model.counted.size}\n"
-      + "matches: {model.pairs.size}\nboard: {model.counted.size}\n"
+    "searches: {model.searches.size + ballast_count}\n"
+      + "profiles: {model.seen.size + model.bystanders.size}\n"
+      + "matches: {model.pairs.size}\nboard: {model.counted().size}\n"
   )
 
   model.follow(status.words().filter(word => word.starts_with("segment-")).map(word => "{word}"))
@@ -532,9 +544,9 @@ fn run_with_model(steps: [Step], has_ballast: Bool, visitor: Person) {
     var model = Model {}
     if has_ballast {
       succeed("load -", ballast())
-      model.counted = [Person { skills: [:go, :sql], pay: :on_band }, visitor]
+      model.bystanders = [Person { skills: [:go, :sql], pay: :on_band }, visitor]
         + List.filled(30, Person { skills: [], pay: none })
-      succeed("record", List.filled_by(32, i => model.counted[i].json("early-{i}")).join("\n"))
+      succeed("record", List.filled_by(32, i => model.bystanders[i].json("early-{i}")).join("\n"))
     }
 
     for step in steps {
@@ -817,6 +829,25 @@ test "a store that an earlier version wrote still matches, counts and remembers"
     expect output("list").starts_with("both\tsql and go\tskill:sql\n")
     succeed("merge")
     expect output("list").starts_with("both\tsql and go\tskill:go\n")
+  })
+}
+
+test "an old store's board starts empty, and is counted on top of its old counts" with scenarios {
+  with_machine(() => {
+    for (name, contents) in saved_store { write_file("standing-store/{name}", contents) }
+    expect output("status").contains("profiles: 4\nmatches: 8\nboard: 0\n")
+    expect output(find_everyone) == ""
+
+    // Bob and Dee had php. That still counts twice, so it takes three zigs to outnumber it.
+    succeed("save x 'zig and php'")
+    for (id, rarest) in [("bob", "zig"), ("dee", "zig"), ("cy", "php")] {
+      succeed("record", profile(id, "zig"))
+      succeed("merge")
+      expect output("list").ends_with("x\tzig and php\tskill:{rarest}\n")
+    }
+
+    expect output("status").contains("filed by the counts of 7 profiles")
+    expect output(find_everyone) == "bob\ncy\ndee\n" and output("status").contains("profiles: 4\n")
   })
 }
 

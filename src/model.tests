@@ -31,9 +31,11 @@ pub data Model {
   searches: Map<SearchId, Search> = Map(),
   pairs: List<(ProfileId, SearchId)> = [],
   seen: Set<ProfileId> = Set(),
-  counted: List<Person> = [],
   board: Map<ProfileId, Person> = Map(),
+  bystanders: List<Person> = [],  // They're on the board too, and no step changes them.
 }
+
+pub fn Model.counted(self) -> List<Person> { @bystanders + @board.values() }
 
 pub fn Model.save(edit self, id: SearchId, wish: Wish) {
   if @searches.get(id) is some(saved) and saved.wish.text() == wish.text() { return }
@@ -43,9 +45,10 @@ pub fn Model.save(edit self, id: SearchId, wish: Wish) {
 // The model doesn't decide when segments merge, so it's told which ones the store has now. A search
 // whose segment isn't among them has just been written to the newest, by the newest counts.
 pub fn Model.follow(edit self, segments: [Text]) {
+  counted = @counted()
   for _, edit search in @searches {
     if search.segment is some(name) and segments.has(name) { continue }
-    search.filed_under = search.wish.filing(@counted)
+    search.filed_under = search.wish.filing(counted)
     search.segment = segments.last()
   }
 }
@@ -59,7 +62,7 @@ pub fn Model.candidate_count(self, person: Person) -> Int {
 }
 
 pub fn Model.record(edit self, id: ProfileId, person: Person) {
-  if @seen.add(id) { @counted.push(person) }
+  _ = @seen.add(id)
   @board[id] = person
   for search in @matches(person) { @pairs.push_unique((id, search)) }
 }

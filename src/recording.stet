@@ -71,7 +71,7 @@ fn record_profile(edit log: Writer, edit ledger: Ledger, profile: Profile, match
   }
 
   earlier = ledger.records_of(profile.id)
-  if earlier is none { ledger.add_profile(profile) }
+  if earlier is none { ledger.add_id(profile.id) }
 
   var recorded = Set<Id>()
   offsets = earlier else []

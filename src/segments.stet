@@ -253,6 +253,7 @@ fn Builder.seal(edit self, edit store: Store) {
   }
 
   @writer.add(version_key, Listed { positions: [] })
-  file = store.seal(:segment, edit @writer)
+  @census.look_up(:everyone)
+  file = store.seal(:segment, edit @writer, profile_count: @census.counts.of(:everyone))
   store.manifest.segments.push(file)
 }

@@ -12,7 +12,7 @@ import ./tables { Seal, Table }
 
 pub type Kind = segment | ledger
 
-// `profile_count` is the store's when the file was sealed, which says how fresh its filing is.
+// `profile_count` is how many profiles a segment's filing counted, which says how fresh it is.
 pub data TableFile { kind: Kind, number: Size, seal: Seal, profile_count: Size }
 
 pub data Manifest {
@@ -171,11 +171,16 @@ pub fn Store.open(self, files: [TableFile]) -> List<Table> {
 }
 
 // Writes a new table. It's part of the store once the caller has put it in the manifest.
-pub fn Store.seal(edit self, kind: Kind, edit writer: tables.Writer) -> TableFile {
+pub fn Store.seal(
+  edit self,
+  kind: Kind,
+  edit writer: tables.Writer,
+  profile_count: Size = 0,
+) -> TableFile {
   number = @manifest.next_number
   @manifest.next_number += 1
   seal = writer.seal("{@folder}/{file_name(kind, number)}")
-  TableFile { kind, number, seal, profile_count: @manifest.profile_count }
+  TableFile { kind, number, seal, profile_count }
 }
 
 // Removes the tables that a merge has replaced, and whatever an unfinished change left behind.

@@ -39,7 +39,7 @@ pub fn Term.key(self) -> Text {
 // No two terms share a list or a count in a file.
 pub proof fn keys_differ(a: Term, b: Term) { claim (a.key() == b.key()) == (a == b) }
 
-// How many profiles have had each term.
+// How many profiles have each term.
 pub data Counts { profiles_with: Map<Term, Size> = Map() }
 
 pub fn Counts.of(self, term: Term) -> Size { @profiles_with.get(term) else 0 }
