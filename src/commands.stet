@@ -5,6 +5,7 @@ import random
 import system
 import ./boards
 import ./feeds
+import ./ledgers
 import ./made_up
 import ./match_log { Mark }
 import ./matchers { Matcher, Tally }
@@ -145,6 +146,10 @@ pub fn find(folder: Path, written: Str) {
   io.with_stdout(add => boards.each_profile(edit opened, profile => {
     if query.matches(profile) { add("{profile.id}\n") }
   }))
+}
+
+pub fn withdraw(folder: Path, ids: [Id]) {
+  change_and_merge(folder, (edit store) => ledgers.withdraw(edit store, Set.of(ids)))
 }
 
 pub fn log(folder: Path, after: Size) {

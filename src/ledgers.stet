@@ -93,6 +93,23 @@ pub fn Ledger.keep(edit self, profile: Profile, is_new: Bool) {
   @change(profile.id, was: if is_new { none } else { @on_board(profile.id) }, now: profile)
 }
 
+pub data NotOnBoard { id: Text }
+
+pub NotOnBoard is Shown {
+  fn text(self) -> LogLine { "there's no profile on the board with the id {@id}" }
+}
+
+// Their records stay, so that no pair is logged again if they come back.
+pub fn withdraw(edit store: Store, ids: Set<Id>) {
+  var ledger = open(store)
+  for id in ids.keys().sorted() {
+    profile = ledger.on_board(id) else fail NotOnBoard { id }
+    ledger.change(id, was: profile, now: none)
+  }
+
+  ledger.seal(edit store)
+}
+
 fn Ledger.on_board(edit self, id: Id) -> Profile? {
   if @changes.get(id) is some(change) { change.now } else { boards.look_up(edit @sealed, id) }
 }

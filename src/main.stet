@@ -2,6 +2,7 @@
 import cli
 import io
 import ./commands
+import ./ledgers
 import ./match_log
 import ./profiles { Id }
 import ./recording
@@ -23,6 +24,7 @@ type Command =
   | record(profiles: cli.FileOrDash?)  // match profiles, and log and print the pairs that are new
   | preview(profiles: cli.FileOrDash?)  // print what profiles match, and record nothing
   | find(query: Text)  // print the id of each profile on the board that fits a query
+  | withdraw(ids: Ids)  // take profiles off the board
   | log(LogOptions)  // print the match log
   | merge  // merge all the segments, and file every search by the newest counts
   | status  // show the store's files and totals
@@ -61,6 +63,7 @@ fn run(options: Options) -> u8 {
     :record(file) => commands.record(folder, file?.path())
     :preview(file) => commands.preview(folder, file?.path())
     :find(query) => commands.find(folder, query)
+    :withdraw(ids) => commands.withdraw(folder, ids)
     :log(log) => commands.log(folder, log.after)
     :merge => commands.merge(folder)
     :status => commands.status(folder)
@@ -74,8 +77,8 @@ fn main() -> u8 {
   options = cli.read<Options>("standing") catch e { return cli.report(e) }
   run(options) catch e {
     code: u8 = match e {
-      commands.BadInput(_) | commands.RefusedProfiles(_) | segments.UnknownSearch(_) =>
-        input_refused
+      commands.BadInput(_) | commands.RefusedProfiles(_) => input_refused
+      segments.UnknownSearch(_) | ledgers.NotOnBoard(_) => input_refused
       else => file_failed
     }
 

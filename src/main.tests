@@ -310,6 +310,52 @@ test "find refuses a query just as save does" with scenarios {
   })
 }
 
+test "withdraw takes all of its profiles off the board, or none" with scenarios {
+  with_store(() => {
+    succeed("record", ada + bob + cy)
+    expect run_command("withdraw ada zed") == CommandResult {
+      exit_code: 1,
+      stderr: "standing: there's no profile on the board with the id zed\n",
+    }
+
+    expect run_command("withdraw").exit_code == 2 and run_command("withdraw 'a b'").exit_code == 2
+    expect output(find_everyone) == "ada\nbob\ncy\n"
+
+    expect run_command("withdraw cy ada cy") == CommandResult {}
+    expect run_command("withdraw bob ada").exit_code == 1
+    expect output(find_everyone) == "bob\n"
+    expect output("status").contains("profiles: 3\nmatches: 0\nboard: 1\n")
+  })
+}
+
+test "someone who's withdrawn keeps their matches, and can come back" with scenarios {
+  with_store(() => {
+    succeed("load -", some_searches)
+    succeed("record", ada + bob)
+    succeed("withdraw ada")
+    if each(false, true) { succeed("merge") }
+    expect output("log") == first_matches
+
+    succeed("save late go")
+    expect output("record", ada) == "5\tada\tlate\n" and output("find go") == "ada\n"
+    expect output("status").contains("profiles: 2\nmatches: 5\nboard: 2\n")
+  })
+}
+
+test "whatever fails, profiles are withdrawn wholly or not at all" with scenarios {
+  with_store(() => {
+    succeed("record", ada + bob + cy)
+
+    // It merges these two. A crash may leave them for the next change to clear away.
+    replaced: List<Text> = ["standing-store/ledger-000001", "standing-store/ledger-000002"]
+    check_all_or_nothing(
+      "withdraw ada cy",
+      reads: ["status", find_everyone],
+      ignored_files: replaced,
+    )
+  })
+}
+
 test "a no-break space is a space, in a search and in a profile" with scenarios {
   with_store(() => {
     succeed("load -", "ml \"machine learning\"\nno-ml not \"machine learning\"")
@@ -390,6 +436,20 @@ test "a replaced profile's terms stop counting, before and after the ledgers mer
     succeed("record", ["old-2", "old-3", "old-4"].map(id => profile(id, "go")).join(""))
     expect not output("status").contains("ledgers: 1\n")
     if each(false, true) { succeed("merge") }
+    succeed("save x 'go and sql and rust'")
+    expect output("list") == "x\tgo and sql and rust\tskill:rust\n"
+  })
+}
+
+test "a withdrawal outlasts a merge that leaves the profile's ledger alone" with scenarios {
+  with_store(() => {
+    record_two_ledgers()
+    for id in ["old-2", "old-3", "old-4"] { succeed("withdraw {id}") }
+    status = output("status")
+    expect status.contains("ledger-000001") and status.count("ledger-") < 5
+    if each(false, true) { succeed("merge") }
+    expect output("find rust") == "new-3\nold-0\nold-1\n"
+
     succeed("save x 'go and sql and rust'")
     expect output("list") == "x\tgo and sql and rust\tskill:rust\n"
   })
@@ -510,6 +570,11 @@ fn take_step(edit model: Model, step: Step) {
       found = output("find '{wish.text()}'").lines().filter(id => not id.starts_with("early-"))
       expect found == model.find(wish).map(id => id.name)
     }
+    :withdraw(first, rest) => {
+      ids = [first] + rest
+      expected = if model.withdraw(ids) { 0 } else { 1 }
+      expect run_command("withdraw {ids.map(id => id.name).join(" ")}").exit_code == expected
+    }
     :merge => {
       succeed("merge")
       for _, edit search in model.searches { search.segment = none }
@@ -597,6 +662,7 @@ table Concurrent | arguments: Str {
   preview        | "preview profiles"
   list           | "list"
   find           | "find 'not php'"
+  withdraw       | "withdraw cy"
   log            | "log"
 }
 
@@ -651,6 +717,7 @@ test "several runs that send the same profiles record each pair once between the
 fn with_slow_store(scene: fn()) {
   with_store(() => {
     succeed("load -", some_searches)
+    succeed("record", profile("cy", "php"))
     set_disk_fault(:slow(1s))
     scene()
   })
@@ -772,6 +839,7 @@ table Reading | file: Str        | arguments: Str {
   count       | "ledger-000002"  | "save new go"
   recall      | "ledger-000002"  | "record profiles"
   find        | "ledger-000002"  | "find go"
+  withdraw    | "ledger-000002"  | "withdraw ada"
   log         | "matches"        | "log"
   repeat      | "matches"        | "record profiles"
 }
@@ -836,7 +904,7 @@ test "an old store's board starts empty, and is counted on top of its old counts
   with_machine(() => {
     for (name, contents) in saved_store { write_file("standing-store/{name}", contents) }
     expect output("status").contains("profiles: 4\nmatches: 8\nboard: 0\n")
-    expect output(find_everyone) == ""
+    expect output(find_everyone) == "" and run_command("withdraw ada").exit_code == 1
 
     // Bob and Dee had php. That still counts twice, so it takes three zigs to outnumber it.
     succeed("save x 'zig and php'")

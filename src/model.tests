@@ -10,16 +10,18 @@ pub type Step =
   | remove(SearchId)
   | record(List<(ProfileId, Person)>)
   | find(Wish)
+  | withdraw(ProfileId, List<ProfileId>)
   | merge
   | power_cut
 
 pub fn draw_step(edit rng: Rng) -> Step {
-  match rng.below(14) {
+  match rng.below(16) {
     0..=4 => :save(pick(edit rng, SearchId.all), draw_wish(edit rng, depth: rng.between(1, 3)))
     5..=8 => :record([(pick(edit rng, ProfileId.all), draw_person(edit rng))])
     9 => :remove(pick(edit rng, SearchId.all))
     10 => :merge
     11..=12 => :find(draw_wish(edit rng, depth: rng.between(0, 2)))
+    13..=14 => :withdraw(pick(edit rng, ProfileId.all), [])
     else => :power_cut
   }
 }
@@ -65,6 +67,14 @@ pub fn Model.record(edit self, id: ProfileId, person: Person) {
   _ = @seen.add(id)
   @board[id] = person
   for search in @matches(person) { @pairs.push_unique((id, search)) }
+}
+
+// Returns false if it's refused.
+pub fn Model.withdraw(edit self, ids: [ProfileId]) -> Bool {
+  if not ids.all(id => @board.has(id)) { return false }
+
+  @board.retain((id, _) => not ids.has(id))
+  true
 }
 
 pub fn Model.find(self, wish: Wish) -> List<ProfileId> {
