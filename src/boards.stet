@@ -45,9 +45,10 @@ pub fn add_row(edit writer: tables.Writer, id: Id, profile: Profile?) {
   writer.add(row_prefix + id, row_of(profile))
 }
 
-// Writes each id's newest row.
-pub fn merge_rows(edit ledgers: [Table], edit writer: tables.Writer) {
+// Writes each id's newest row. A withdrawal has to stay as long as an older ledger may have the id.
+pub fn merge_rows(edit ledgers: [Table], edit writer: tables.Writer, keeps_withdrawals: Bool) {
   tables.each_merged<Row>(edit ledgers, row_prefix, (id, rows) => {
-    writer.add(row_prefix + id, rows[rows.size - 1])
+    newest = rows[rows.size - 1]
+    if keeps_withdrawals or newest is not :withdrawn { writer.add(row_prefix + id, newest) }
   })
 }

@@ -172,7 +172,7 @@ fn print_matches(folder: Path, from: Mark, to: match_log.State, after: Size) {
 }
 
 pub fn merge(folder: Path) {
-  stores.change(folder, (edit store) => merging.merge_everything(edit store))
+  stores.change(folder, (edit store) => merging.merge_everything(edit store), must_erase: true)
 }
 
 pub fn status(folder: Path) {

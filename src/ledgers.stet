@@ -195,12 +195,15 @@ pub fn Ledger.seal(self, edit store: Store) {
   }
 
   prove every id, offsets in @added { was_written(id, offsets) }
-  for key in @added_counts.keys().sorted() {
-    writer.add(count_prefix + key, Count { profiles: @added_counts[key] })
-  }
+  for key in @added_counts.keys().sorted() { add_count(edit writer, key, @added_counts[key]) }
 
   file = store.seal(:ledger, edit writer)
   store.manifest.ledgers.push(file)
+}
+
+// A count of 0 is left out, since its key would show a skill that only a former profile had.
+fn add_count(edit writer: tables.Writer, term_key: Str, profiles: Int) {
+  if profiles != 0 { writer.add(count_prefix + term_key, Count { profiles }) }
 }
 
 // Replaces the ledgers from `first` on with one.
@@ -219,7 +222,7 @@ pub fn merge(edit store: Store, first: Size) {
 
   replaced = store.manifest.ledgers.split_off(first)
   var opened = store.open(replaced), writer = tables.Writer()
-  boards.merge_rows(edit opened, edit writer)
+  boards.merge_rows(edit opened, edit writer, keeps_withdrawals: first > 0)
   merge_records(edit opened, edit writer)
   merge_counts(edit opened, edit writer)
 
@@ -255,7 +258,7 @@ fn merge_records(edit opened: [Table], edit writer: tables.Writer) {
 }
 
 fn merge_counts(edit opened: [Table], edit writer: tables.Writer) {
-  // Whatever the ledgers hold, each term is written with the total of its counts.
+  // Whatever the ledgers hold, each term is written with the total of its counts, unless that's 0.
   claim every sections: List<Section<Count>> {
     if succeeds and tables.holds(old opened, count_prefix, sections) {
       every section in sections {
@@ -265,7 +268,7 @@ fn merge_counts(edit opened: [Table], edit writer: tables.Writer) {
   }
 
   tables.each_merged<Count>(edit opened, count_prefix, (key, parts) => {
-    writer.add(count_prefix + key, Count { profiles: parts.sum(part => part.profiles) })
+    add_count(edit writer, key, parts.sum(part => part.profiles))
   })
 
   prove every tables.visit_key<Count>(key, parts, _) returned _ { was_totaled(key, parts) }
@@ -279,8 +282,9 @@ fn merge_counts(edit opened: [Table], edit writer: tables.Writer) {
 }
 
 spec fn was_totaled(term_key: Str, parts: [Count]) -> Bool {
-  any tables.Writer.add<Count>(_, key, count) returned _ {
-    key == count_prefix + term_key and count.profiles == parts.sum(part => part.profiles)
+  total = parts.sum(part => part.profiles)
+  total == 0 or any tables.Writer.add<Count>(_, key, count) returned _ {
+    key == count_prefix + term_key and count.profiles == total
   }
 }
 

@@ -550,6 +550,55 @@ test "whatever fails, a merge loses nothing" with scenarios {
   })
 }
 
+fn some_file_has(word: Str) -> Bool { store_files().any((_, contents) => contents.contains(word)) }
+
+// What two people say before one is withdrawn and the other replaced.
+const secrets = `{"id":"left","skills":["go","secret-a"],"salary":7770000}`
+  + "\n"
+  + `{"id":"changed","skills":["secret-b"],"salary":7770000}`
+  + "\n"
+
+fn has_secrets() -> Bool { some_file_has("secret") or some_file_has("777") }
+
+test "after a merge, no file has what a withdrawn or replaced profile said" with scenarios {
+  with_store(() => {
+    if each(false, true) { record_two_ledgers() }
+    succeed("save x go")
+    if each(false, true) {
+      succeed("record", secrets + profile("changed", "go"))
+    } else {
+      succeed("record", secrets)
+      succeed("merge")
+      succeed("record", profile("changed", "go"))
+    }
+
+    expect has_secrets()
+    succeed("withdraw left")
+    succeed("merge")
+    expect not has_secrets()
+    expect output("log").contains("\tleft\tx\n") and output("record", secrets) == ""
+  })
+}
+
+test "a profile that's replaced in its own batch leaves nothing in a lone ledger" with scenarios {
+  with_store(() => {
+    succeed("record", secrets + profile("left", "") + profile("changed", ""))
+    expect not has_secrets()
+  })
+}
+
+test "whatever fails, nothing that was taken back outlasts a merge that succeeds" with scenarios {
+  with_store(() => {
+    succeed("record", secrets + List.filled_by(30, i => profile("p{i}", "go")).join(""))
+    succeed("withdraw left changed")
+    expect has_secrets()
+    exit_code = simulate(() => run_command("merge").exit_code)
+    if exit_code != 0 { succeed("merge") }
+    power_loss()
+    expect not has_secrets()
+  })
+}
+
 fn take_step(edit model: Model, step: Step) {
   match step {
     :save(id, wish) => {

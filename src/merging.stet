@@ -9,7 +9,8 @@ pub fn merge_small_tables(edit store: Store) {
   if first_due(store.manifest.ledgers) is some(first) { ledgers.merge(edit store, first) }
 }
 
-// Even a lone segment is written again, since the counts may have changed.
+// Even a lone segment is written again, since the counts may have changed. A lone ledger needn't
+// be, as it has nothing of a profile that was withdrawn or replaced.
 pub fn merge_everything(edit store: Store) {
   if store.manifest.ledgers.size > 1 { ledgers.merge(edit store, 0) }
   segments.merge(edit store, 0)

@@ -62,8 +62,13 @@ pub fn view<R: Owned, E>(folder: Path, open: fn(Store) -> R fails E) -> R {
   open(Store { folder, manifest: load(folder) })
 }
 
-// The change is durable when this returns.
-pub fn change<R, E>(folder: Path, make_change: fn(edit Store) -> R fails E) -> R {
+// The change is durable when this returns. With `must_erase`, so is the removal of every file that
+// the store no longer uses.
+pub fn change<R, E>(
+  folder: Path,
+  make_change: fn(edit Store) -> R fails E,
+  must_erase: Bool = false,
+) -> R {
   // The manifest is read and replaced only after the lock has been taken, for this run alone.
   claim before load(_) { lock(shared: false) returned _ }
   claim before save(_, _) { load returned _ }
@@ -75,6 +80,7 @@ pub fn change<R, E>(folder: Path, make_change: fn(edit Store) -> R fails E) -> R
   }
 
   claim if succeeds { Store.remove_unused_files called }
+  claim if succeeds and must_erase { Store.erase_unused_files returned _ }
 
   _lock = lock(folder, shared: false)
   before = load(folder)
@@ -82,8 +88,15 @@ pub fn change<R, E>(folder: Path, make_change: fn(edit Store) -> R fails E) -> R
   outcome = make_change(edit store)
   if store.manifest != before { save(folder, store.manifest) }
 
-  // The change has been made, so this can't fail it. The next change will try again.
-  store.remove_unused_files() catch e { Log.line("standing: couldn't remove an unused file: {e}") }
+  if must_erase {
+    store.erase_unused_files()
+  } else {
+    // The change has been made, so this can't fail it. The next change will try again.
+    store.remove_unused_files() catch e {
+      Log.line("standing: couldn't remove an unused file: {e}")
+    }
+  }
+
   outcome
 }
 
@@ -190,6 +203,15 @@ fn Store.remove_unused_files(self) {
   }
 
   _ = file_changes.remove_temps(@folder)
+}
+
+// Without the sync, a power cut could bring back a ledger that has a withdrawn profile.
+fn Store.erase_unused_files(self) {
+  claim before io.sync(_) { Store.remove_unused_files returned _ }
+  claim if succeeds { io.sync returned _ }
+
+  @remove_unused_files()
+  io.sync(@folder)
 }
 
 fn Store.remove_table(self, name: Str) {
