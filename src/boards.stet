@@ -40,6 +40,34 @@ pub fn each_profile<E>(edit ledgers: [Table], visit: fn(Profile) fails E) {
   })
 }
 
+// A batch ends once it has this many rows and skills. That's about as much as `record` takes at
+// once.
+const usual_batch_size = 4096
+
+// `rest` is where the next batch starts, unless this one has reached the end of the board.
+pub data Batch { profiles: List<Profile>, rest: Text? }
+
+data BatchIsFull { last_id: Text }
+
+// Reads the first few profiles whose ids are no less than `from`.
+pub fn read_batch(edit ledgers: [Table], from: Str, max_size: Size = usual_batch_size) -> Batch {
+  var profiles = List<Profile>(), size = 0
+  tables.each_merged<Row>(edit ledgers, row_prefix, (id, rows) => {
+    if rows[rows.size - 1].profile(Id(id)) is some(profile) {
+      size += profile.skills.size
+      profiles.push(profile)
+    }
+
+    size += 1
+    if size >= max_size { fail BatchIsFull { last_id: id } }
+  }, from) catch BatchIsFull(full) {
+    // No text comes between the last id and this.
+    return Batch { profiles, rest: full.last_id + "\u{0}" }
+  }
+
+  Batch { profiles, rest: none }
+}
+
 // Rows have to be added in the order of their ids. One with no profile hides the older ledgers'.
 pub fn add_row(edit writer: tables.Writer, id: Id, profile: Profile?) {
   writer.add(row_prefix + id, row_of(profile))

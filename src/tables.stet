@@ -140,17 +140,27 @@ fn Table.load(edit self, position: Size) -> Size {
   position - @block_position
 }
 
-// What a table has under one prefix: its keys from position `start` on, and their values.
+// What a table has under one prefix, or from some key under it: its keys from position `start` on,
+// and their values.
 pub spec data Section<T> { name: Text, start: Int, keys: List<Text>, values: List<T> }
 
-// Whether these are sorted sections of these tables, and each read so far has agreed with them.
 pub spec fn holds<T: Bytes<Anywhere> + Owned>(
   tables: [Table],
   prefix: Str,
   sections: [Section<T>],
 ) -> Bool {
+  holds_from(tables, prefix, "", sections)
+}
+
+// Whether these are sorted sections of these tables, and each read so far has agreed with them.
+pub spec fn holds_from<T: Bytes<Anywhere> + Owned>(
+  tables: [Table],
+  prefix: Str,
+  from: Str,
+  sections: [Section<T>],
+) -> Bool {
   sections.size == tables.size and every i, section in sections {
-    section.name == tables[i].name() and is_in_order(section) and reads_agree(prefix, section)
+    section.name == tables[i].name() and is_in_order(section) and reads_agree(prefix, from, section)
   }
 }
 
@@ -158,9 +168,13 @@ spec fn is_in_order<T>(section: Section<T>) -> Bool {
   section.values.size == section.keys.size and section.keys.strictly_sorted((a, b) => a < b)
 }
 
-spec fn reads_agree<T: Bytes<Anywhere> + Owned>(prefix: Str, section: Section<T>) -> Bool {
+spec fn reads_agree<T: Bytes<Anywhere> + Owned>(
+  prefix: Str,
+  from: Str,
+  section: Section<T>,
+) -> Bool {
   (every Table.count_before(table, key) returned count {
-    if table.name() == section.name and key == prefix { count == section.start }
+    if table.name() == section.name and key == prefix + from { count == section.start }
   })
     and (every Table.key_with_prefix(table, position, asked) returned key {
       if table.name() == section.name
@@ -208,15 +222,16 @@ pub spec fn visited_only_as_held<T>(sections: [Section<T>]) -> Bool {
 }
 
 // Visits each key that has this prefix in any of the tables, in order and without the prefix. Its
-// values come in the order of their tables.
+// values come in the order of their tables. Keys that are less than `from` are passed over.
 pub fn each_merged<T: Bytes<Anywhere> + Owned, E>(
   edit tables: [Table],
   prefix: Str,
   visit: fn(Str, List<T>) fails E,
+  from: Str = "",
 ) fails E | io.Error | extents.Damaged {
   // Whatever the tables hold, no key is missed, and each comes with just the values that it has.
   claim every sections: List<Section<T>> {
-    if succeeds and holds(old tables, prefix, sections) {
+    if succeeds and holds_from(old tables, prefix, from, sections) {
       every section in sections {
         every key in section.keys { was_visited(sections, key) }
       }
@@ -224,14 +239,16 @@ pub fn each_merged<T: Bytes<Anywhere> + Owned, E>(
   } except [visit]
 
   claim every sections: List<Section<T>> {
-    if succeeds and holds(old tables, prefix, sections) { visited_only_as_held(sections) }
+    if succeeds and holds_from(old tables, prefix, from, sections) {
+      visited_only_as_held(sections)
+    }
   } except [visit]
 
-  var cursors = first_cursors<T>(edit tables, prefix)
+  var cursors = first_cursors<T>(edit tables, prefix, from)
   while least_key(cursors) is some(least) {
     invariant cursors.size == tables.size and same_names(tables, old tables)
     invariant every sections: List<Section<T>> {
-      if holds(old tables, prefix, sections) {
+      if holds_from(old tables, prefix, from, sections) {
         are_in_step(cursors, sections)
           and have_visited(cursors, sections)
           and visited_only_as_held(sections)
@@ -246,11 +263,15 @@ pub fn each_merged<T: Bytes<Anywhere> + Owned, E>(
 // A merge's place in a table. It has no key once it's past those with the prefix.
 data Cursor { position: Size, key: Text? }
 
-fn first_cursors<T: Bytes<Anywhere> + Owned>(edit tables: [Table], prefix: Str) -> List<Cursor> {
+fn first_cursors<T: Bytes<Anywhere> + Owned>(
+  edit tables: [Table],
+  prefix: Str,
+  from: Str,
+) -> List<Cursor> {
   claim same_names(tables, old tables)
   claim if succeeds { result.size == tables.size }
   claim every sections: List<Section<T>> {
-    if succeeds and holds(old tables, prefix, sections) {
+    if succeeds and holds_from(old tables, prefix, from, sections) {
       every i, section in sections {
         points_into(result[i], section) and result[i].position == section.start
       }
@@ -261,14 +282,14 @@ fn first_cursors<T: Bytes<Anywhere> + Owned>(edit tables: [Table], prefix: Str) 
   for index, edit table in tables {
     invariant cursors.size == index and same_names(tables, old tables)
     invariant every sections: List<Section<T>> {
-      if holds(old tables, prefix, sections) {
+      if holds_from(old tables, prefix, from, sections) {
         every i in 0..index {
           points_into(cursors[i], sections[i]) and cursors[i].position == sections[i].start
         }
       }
     }
 
-    position = table.count_before(prefix)
+    position = table.count_before(prefix + from)
     cursors.push(Cursor { position, key: table.key_with_prefix(position, prefix) })
   }
 

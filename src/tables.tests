@@ -12,11 +12,11 @@ fn write(path: Path, numbers: Map<Text, Int>) -> Seal {
   writer.seal(path)
 }
 
-fn merged(edit tables: [Table], prefix: Str) -> List<(Text, List<Int>)> {
+fn merged(edit tables: [Table], prefix: Str, from: Str = "") -> List<(Text, List<Int>)> {
   var seen = List<(Text, List<Int>)>()
   each_merged<Number>(edit tables, prefix, (key, numbers) => {
     seen.push((key, numbers.map(number => number.value)))
-  })
+  }, from)
 
   seen
 }
@@ -38,6 +38,8 @@ test "merging visits each key with the prefix once, with its values in order" {
     open("3", write("3", newer)),
   ]
   expect merged(edit tables, "b:") == [("x", [2]), ("y", [5]), ("z", [3, 6])]
+  expect merged(edit tables, "b:", from: each("xx", "y")) == [("y", [5]), ("z", [3, 6])]
+  expect merged(edit tables, "b:", from: "zz") == []
 }
 
 fn read_all(path: Path, seal: Seal) -> List<(Text, List<Int>)> {
