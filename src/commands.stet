@@ -112,9 +112,22 @@ pub fn preview(folder: Path, file: Path?) {
   if refused > 0 { fail RefusedProfiles { count: refused } }
 }
 
+// A command that commits in batches, and prints each one's matches.
+data Run { folder: Path, new_count: Int = 0, last_batch_time: Duration? = none }
+
+fn Run.commit<E>(edit self, log_batch: fn(edit Store) -> (Mark, match_log.State) fails E) {
+  // This is long enough for another run's batch, and for the commands that are waiting behind it.
+  if @last_batch_time is some(time) { stores.give_way(@folder, patience: time * 2) }
+
+  started = Clock.monotonic()
+  (from, to) = change_and_merge(@folder, log_batch)
+  @last_batch_time = Clock.monotonic() - started
+  @new_count += to.end.match_count - from.match_count
+  print_matches(@folder, from, to, after: from.match_count)
+}
+
 pub fn record(folder: Path, file: Path?) {
-  var matcher = Matcher(), tally = Tally {}, new_count = 0
-  var last_batch_time: Duration? = none
+  var matcher = Matcher(), tally = Tally {}, run = Run { folder }
 
   // This reports a missing store, or another's log, without waiting for input.
   stores.view(folder, store => {
@@ -123,21 +136,27 @@ pub fn record(folder: Path, file: Path?) {
   })
 
   refused = feeds.each_batch(file, batch => {
-    // This is long enough for another run's batch, and for the commands that are waiting behind it.
-    if last_batch_time is some(time) { stores.give_way(folder, patience: time * 2) }
-
-    started = Clock.monotonic()
-    (from, to) = change_and_merge(folder, (edit store) => {
-      recording.record(edit store, edit matcher, batch, edit tally)
-    })
-
-    last_batch_time = Clock.monotonic() - started
-    new_count += to.end.match_count - from.match_count
-    print_matches(folder, from, to, after: from.match_count)
+    run.commit((edit store) => recording.record(edit store, edit matcher, batch, edit tally))
   })
 
-  Log.line("{tally}, new: {new_count}")
+  Log.line("{tally}, new: {run.new_count}")
   if refused > 0 { fail RefusedProfiles { count: refused } }
+}
+
+// Only a place on the board is carried from one batch to the next, and never a profile, so a
+// withdrawal counts at once.
+pub fn catch_up(folder: Path) {
+  var matcher = Matcher(), tally = Tally {}, run = Run { folder }
+  var rest: Text? = ""
+  while rest.take() is some(from) {
+    run.commit((edit store) => {
+      (start, end, next) = recording.catch_up(edit store, edit matcher, from, edit tally)
+      rest = next
+      (start, end)
+    })
+  }
+
+  Log.line("{tally}, new: {run.new_count}")
 }
 
 pub fn find(folder: Path, written: Str) {

@@ -93,6 +93,11 @@ pub fn Ledger.keep(edit self, profile: Profile, is_new: Bool) {
   @change(profile.id, was: if is_new { none } else { @on_board(profile.id) }, now: profile)
 }
 
+// Reads from the board as the sealed ledgers have it.
+pub fn Ledger.read_batch(edit self, from: Str) -> boards.Batch {
+  boards.read_batch(edit @sealed, from)
+}
+
 pub data NotOnBoard { id: Text }
 
 pub NotOnBoard is Shown {

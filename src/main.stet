@@ -24,12 +24,17 @@ type Command =
   | record(profiles: cli.FileOrDash?)  // match profiles, and log and print the pairs that are new
   | preview(profiles: cli.FileOrDash?)  // print what profiles match, and record nothing
   | find(query: Text)  // print the id of each profile on the board that fits a query
+  | catch_up(CatchUp)  // match saved searches against the board, and log and print the new pairs
   | withdraw(ids: Ids)  // take profiles off the board
   | log(LogOptions)  // print the match log
   | merge  // merge all the segments, and file every search by the newest counts
   | status  // show the store's files and totals
   // print made-up searches or profiles
   | invent(kind: commands.Invented, count: Size, InventOptions)
+
+data CatchUp {
+  all: Bool,  // catch up every search
+} where all, "give --all"
 
 data LogOptions {
   after: Size = 0,  // leave out the matches up to this number
@@ -63,6 +68,7 @@ fn run(options: Options) -> u8 {
     :record(file) => commands.record(folder, file?.path())
     :preview(file) => commands.preview(folder, file?.path())
     :find(query) => commands.find(folder, query)
+    :catch_up(_) => commands.catch_up(folder)
     :withdraw(ids) => commands.withdraw(folder, ids)
     :log(log) => commands.log(folder, log.after)
     :merge => commands.merge(folder)

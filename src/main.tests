@@ -6,7 +6,7 @@ import server/scenarios {
   power_loss, read_file, read_file_bytes, remove_file, run_command, set_disk_fault, start_command,
   write_file,
 }
-import ./model { Model, Step }
+import ./model { Model, SearchId, Step, bystander_id }
 import ./samples { Person }
 
 fn with_machine(scene: fn()) { scenarios.run(main, autostart: false, scene) }
@@ -356,6 +356,34 @@ test "whatever fails, profiles are withdrawn wholly or not at all" with scenario
   })
 }
 
+test "catch-up logs the board's new pairs, by profile and then by search" with scenarios {
+  with_store(() => {
+    expect output("catch-up --all") == ""
+    succeed("save either 'go or rust'")
+    expect output("record", cy + bob + ada) == "1\tada\teither\n"
+    succeed("withdraw cy")
+    succeed("load -", some_searches)
+    expect output("log --after 1") == ""
+
+    expect run_command("catch-up --all") == CommandResult {
+      stdout: "2\tada\tno-php\n3\tada\tpaid\n4\tbob\tweb\n",
+      stderr: "profiles: 2, candidates: 5, matches: 4, new: 3\n",
+    }
+
+    before = store_files()
+    expect output("catch-up --all") == "" and output("record", ada + bob) == ""
+    expect output("log") == first_matches and store_files() == before
+  })
+}
+
+test "whatever fails, a batch is caught up wholly or not at all, and never twice" with scenarios {
+  with_store(() => {
+    succeed("record", ada + bob + cy)
+    succeed("load -", some_searches)
+    check_all_or_nothing("catch-up --all", reads: ["log", "status", find_everyone])
+  })
+}
+
 test "a no-break space is a space, in a search and in a profile" with scenarios {
   with_store(() => {
     succeed("load -", "ml \"machine learning\"\nno-ml not \"machine learning\"")
@@ -615,9 +643,11 @@ fn take_step(edit model: Model, step: Step) {
       input = people.map(((id, person)) => person.json(id.name)).join("\n")
       expect output("record", input) == model.log(after: before)
     }
-    :find(wish) => {
-      found = output("find '{wish.text()}'").lines().filter(id => not id.starts_with("early-"))
-      expect found == model.find(wish).map(id => id.name)
+    :find(wish) => { expect output("find '{wish.text()}'") == model.find(wish) }
+    :catch_up_all => {
+      before = model.pairs.size
+      model.catch_up(SearchId.all)
+      expect output("catch-up --all") == model.log(after: before)
     }
     :withdraw(first, rest) => {
       ids = [first] + rest
@@ -660,7 +690,10 @@ fn run_with_model(steps: [Step], has_ballast: Bool, visitor: Person) {
       succeed("load -", ballast())
       model.bystanders = [Person { skills: [:go, :sql], pay: :on_band }, visitor]
         + List.filled(30, Person { skills: [], pay: none })
-      succeed("record", List.filled_by(32, i => model.bystanders[i].json("early-{i}")).join("\n"))
+      succeed(
+        "record",
+        List.filled_by(32, i => model.bystanders[i].json(bystander_id(i))).join("\n"),
+      )
     }
 
     for step in steps {
@@ -712,6 +745,7 @@ table Concurrent | arguments: Str {
   list           | "list"
   find           | "find 'not php'"
   withdraw       | "withdraw cy"
+  catch_up_all   | "catch-up --all"
   log            | "log"
 }
 
@@ -721,10 +755,16 @@ test "two commands at once act as if one ran after the other" (
 ) with scenarios {
   set_time_limit(120s)
   with_store(() => {
+    succeed("save no-php 'not php'")
+    succeed("record", cy + profile("dee", "go php sql"))
     succeed("load -", some_searches)
-    succeed("record", cy)
     write_file("profiles", ada + bob)
-    check_concurrent(first.arguments, second.arguments, reads: ["list", "log", "status"])
+    check_concurrent(first.arguments, second.arguments, reads: [
+      "list",
+      "log",
+      "status",
+      find_everyone,
+    ])
   })
 }
 
@@ -752,6 +792,16 @@ test "a run that's making the store doesn't undo what another has saved in it" w
     }))
 
     expect output("list") == "s0\tgo\tskill:go\ns1\tgo\tskill:go\ns2\tgo\tskill:go\n"
+  })
+}
+
+test "record and catch-up log each pair once between them" with scenarios {
+  with_store(() => {
+    succeed("record", ada + bob)
+    succeed("load -", some_searches)
+    commands = ["record", "catch-up --all", "catch-up --all"]
+    printed = simulate(only: [], () => tasks.map(commands, command => output(command, ada + bob)))
+    expect printed.join("") == first_matches and output("log") == first_matches
   })
 }
 
@@ -889,6 +939,7 @@ table Reading | file: Str        | arguments: Str {
   recall      | "ledger-000002"  | "record profiles"
   find        | "ledger-000002"  | "find go"
   withdraw    | "ledger-000002"  | "withdraw ada"
+  catch_up    | "ledger-000002"  | "catch-up --all"
   log         | "matches"        | "log"
   repeat      | "matches"        | "record profiles"
 }
@@ -1023,6 +1074,7 @@ test "whatever two copies have recorded, one's log is never taken for the other'
       expect run_command("record", input: input) == damaged
     }
 
+    expect run_command("catch-up --all") == damaged
     expect read_file_bytes("standing-store/matches") == foreign and output("status") == status
     expect output("--store backup log") == before
     expect output("--store backup record", profile("new", "zig")).ends_with("\tnew\tzig\n")

@@ -10,18 +10,20 @@ pub type Step =
   | remove(SearchId)
   | record(List<(ProfileId, Person)>)
   | find(Wish)
+  | catch_up_all
   | withdraw(ProfileId, List<ProfileId>)
   | merge
   | power_cut
 
 pub fn draw_step(edit rng: Rng) -> Step {
-  match rng.below(16) {
+  match rng.below(17) {
     0..=4 => :save(pick(edit rng, SearchId.all), draw_wish(edit rng, depth: rng.between(1, 3)))
     5..=8 => :record([(pick(edit rng, ProfileId.all), draw_person(edit rng))])
     9 => :remove(pick(edit rng, SearchId.all))
     10 => :merge
     11..=12 => :find(draw_wish(edit rng, depth: rng.between(0, 2)))
     13..=14 => :withdraw(pick(edit rng, ProfileId.all), [])
+    15 => :catch_up_all
     else => :power_cut
   }
 }
@@ -31,10 +33,19 @@ pub data Search { wish: Wish, filed_under: List<Text>, segment: Text? }
 
 pub data Model {
   searches: Map<SearchId, Search> = Map(),
-  pairs: List<(ProfileId, SearchId)> = [],
+  pairs: List<(Text, SearchId)> = [],
   seen: Set<ProfileId> = Set(),
   board: Map<ProfileId, Person> = Map(),
   bystanders: List<Person> = [],  // They're on the board too, and no step changes them.
+}
+
+pub fn bystander_id(index: Int) -> Text { "early-{index}" }
+
+// The whole board, in the order of the ids.
+fn Model.everyone(self) -> List<(Text, Person)> {
+  var all = List.filled_by(@bystanders.size, i => (bystander_id(i), @bystanders[i]))
+  for id, person in @board { all.push((id.name, person)) }
+  all.sorted_by(((id, _)) => id)
 }
 
 pub fn Model.counted(self) -> List<Person> { @bystanders + @board.values() }
@@ -66,7 +77,7 @@ pub fn Model.candidate_count(self, person: Person) -> Int {
 pub fn Model.record(edit self, id: ProfileId, person: Person) {
   _ = @seen.add(id)
   @board[id] = person
-  for search in @matches(person) { @pairs.push_unique((id, search)) }
+  for search in @matches(person) { @pairs.push_unique((id.name, search)) }
 }
 
 // Returns false if it's refused.
@@ -77,8 +88,16 @@ pub fn Model.withdraw(edit self, ids: [ProfileId]) -> Bool {
   true
 }
 
-pub fn Model.find(self, wish: Wish) -> List<ProfileId> {
-  ProfileId.all.filter(id => @board.get(id) is some(person) and wish.is_met_by(person))
+pub fn Model.find(self, wish: Wish) -> Text {
+  @everyone().filter(((_, person)) => wish.is_met_by(person)).map(((id, _)) => "{id}\n").join("")
+}
+
+pub fn Model.catch_up(edit self, chosen: [SearchId]) {
+  for (id, person) in @everyone() {
+    for search in @matches(person) {
+      if chosen.has(search) { @pairs.push_unique((id, search)) }
+    }
+  }
 }
 
 pub fn Model.list(self) -> Text {
@@ -94,7 +113,7 @@ pub fn Model.list(self) -> Text {
 pub fn Model.log(self, after: Int) -> Text {
   var text = ""
   for index, (profile, search) in @pairs {
-    if index >= after { text.add("{index + 1}\t{profile.name}\t{search.name}\n") }
+    if index >= after { text.add("{index + 1}\t{profile}\t{search.name}\n") }
   }
 
   text

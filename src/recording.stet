@@ -1,4 +1,4 @@
-// Matches a batch of profiles, records the pairs that are new, and keeps the profiles on the board.
+// Matches a batch of profiles, which were sent or are on the board, and records the new pairs.
 import ./ledgers { Ledger }
 import ./match_log { Mark, Writer }
 import ./matchers { Matcher, Tally }
@@ -38,6 +38,31 @@ pub fn record(
   store.manifest.log = log.sync()
   ledger.seal(edit store)
   (start, store.manifest.log)
+}
+
+// Does the same for a batch of the board, which starts at `from`. It also returns where the next
+// starts, unless this was the last.
+pub fn catch_up(
+  edit store: Store,
+  edit matcher: Matcher,
+  from: Str,
+  edit tally: Tally,
+) -> (Mark, match_log.State, Text?) {
+  start = store.manifest.log.end
+  var log = match_log.open(store.folder, store.manifest.log), ledger = ledgers.open(store)
+  matcher.follow(store)
+
+  batch = ledger.read_batch(from)
+  for profile in batch.profiles {
+    matches = matcher.find(profile)
+    tally.add(matches)
+    if matches.search_ids.is_empty() { continue }
+    _ = record_profile(edit log, edit ledger, profile, matches.search_ids)
+  }
+
+  store.manifest.log = log.sync()
+  ledger.seal(edit store)
+  (start, store.manifest.log, batch.rest)
 }
 
 // Returns whether the profile had never been seen.
