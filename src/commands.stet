@@ -143,13 +143,16 @@ pub fn record(folder: Path, file: Path?) {
   if refused > 0 { fail RefusedProfiles { count: refused } }
 }
 
-// Only a place on the board is carried from one batch to the next, and never a profile, so a
-// withdrawal counts at once.
-pub fn catch_up(folder: Path) {
-  var matcher = Matcher(), tally = Tally {}, run = Run { folder }
-  var rest: Text? = ""
+// Catches up the chosen searches, or else all. Only a place on the board is carried from one batch
+// to the next, and never a profile, so a withdrawal counts at once.
+pub fn catch_up(folder: Path, chosen: List<Id>?) {
+  var matcher = if chosen is some(ids) { Matcher.of_chosen(ids) } else { Matcher() }
+  var tally = Tally {}, run = Run { folder }, rest: Text? = ""
   while rest.take() is some(from) {
     run.commit((edit store) => {
+      is_first_batch = from.is_empty()
+      if is_first_batch and chosen is some(ids) { segments.check_saved(store, ids) }
+
       (start, end, next) = recording.catch_up(edit store, edit matcher, from, edit tally)
       rest = next
       (start, end)

@@ -33,8 +33,9 @@ type Command =
   | invent(kind: commands.Invented, count: Size, InventOptions)
 
 data CatchUp {
+  ids: List<Id>,
   all: Bool,  // catch up every search
-} where all, "give --all"
+} where all == ids.is_empty(), "give either the ids of searches or --all"
 
 data LogOptions {
   after: Size = 0,  // leave out the matches up to this number
@@ -47,6 +48,7 @@ data InventOptions {
 type Ids = List<Id> where it.size > 0
 
 Options is cli.Cli { store as "-s --store DIR", command as "COMMAND" }
+CatchUp is cli.Cli { ids as "ID" }
 LogOptions is cli.Cli { after as "--after NUMBER" }
 
 // No command gets around the rules for a change, for removing a table, or for a new record.
@@ -68,7 +70,7 @@ fn run(options: Options) -> u8 {
     :record(file) => commands.record(folder, file?.path())
     :preview(file) => commands.preview(folder, file?.path())
     :find(query) => commands.find(folder, query)
-    :catch_up(_) => commands.catch_up(folder)
+    :catch_up(asked) => commands.catch_up(folder, if asked.all { none } else { asked.ids })
     :withdraw(ids) => commands.withdraw(folder, ids)
     :log(log) => commands.log(folder, log.after)
     :merge => commands.merge(folder)

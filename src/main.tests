@@ -376,11 +376,66 @@ test "catch-up logs the board's new pairs, by profile and then by search" with s
   })
 }
 
+test "catch-up takes either --all, or ids that are all saved" with scenarios {
+  with_store(() => {
+    expect run_command("catch-up x").exit_code == 1
+    succeed("record", ada)
+    succeed("load -", "x go\ngone go")
+    succeed("remove gone")
+    expect run_command("catch-up x gone")
+      == CommandResult { exit_code: 1, stderr: "standing: there's no search with the id gone\n" }
+    for operands in ["", "x --all", "--all x", "'x y'"] {
+      expect run_command("catch-up {operands}").exit_code == 2
+    }
+
+    expect output("log") == ""
+  })
+}
+
+test "a board is recorded, withdrawn from, searched and caught up" with scenarios {
+  with_store(() => {
+    people = """
+      \{"id": "cy", "skills": ["rust", "sql"], "salary": 150000}
+      \{"id": "ada", "skills": ["Rust", "SQL"], "salary": 120000}
+      \{"id": "bo", "skills": ["go", "php"], "salary": 100000}
+      \{"id": "Di", "skills": ["php"]}
+      \{"id": "eve", "skills": ["php", "rust", "sql"], "salary": 95000}
+      \{"id": "fay", "skills": ["php"]}
+      \{"id": "bo", "skills": ["go", "sql"]}
+      \{"id": "ada", "skills": ["php"], "salery": 1}
+      """
+    recorded = run_command("record", input: people)
+    expect recorded.exit_code == 1 and recorded.stdout == "" and recorded.stderr.contains("line 8")
+    expect output("withdraw eve fay") == ""
+
+    searches = "backend sql and (rust or go) and salary 90000..140000\n"
+      + "both rust and php\nno-php not php\nrusty rust\n"
+    expect output("load -", searches) == ""
+    expect output("list").lines() == [
+      "backend\tsql and (rust or go) and salary 90000..140000\t"
+        + "salary:90000, salary:100000, salary:110000, salary:120000, salary:130000, salary:140000",
+      "both\trust and php\tskill:php",
+      "no-php\tnot php\teveryone",
+      "rusty\trust\tskill:rust",
+    ]
+
+    expect output("find 'php or sql and not salary 130000..'") == "Di\nada\nbo\n"
+    expect output("catch-up no-php backend no-php")
+      == "1\tada\tbackend\n2\tada\tno-php\n3\tbo\tno-php\n4\tcy\tno-php\n"
+    expect output("record", people.lines()[1] + "\n" + people.lines()[4])
+      == "5\tada\trusty\n6\teve\tbackend\n7\teve\tboth\n8\teve\trusty\n"
+  })
+}
+
 test "whatever fails, a batch is caught up wholly or not at all, and never twice" with scenarios {
   with_store(() => {
     succeed("record", ada + bob + cy)
     succeed("load -", some_searches)
-    check_all_or_nothing("catch-up --all", reads: ["log", "status", find_everyone])
+    check_all_or_nothing(each("catch-up --all", "catch-up web no-php"), reads: [
+      "log",
+      "status",
+      find_everyone,
+    ])
   })
 }
 
@@ -644,10 +699,16 @@ fn take_step(edit model: Model, step: Step) {
       expect output("record", input) == model.log(after: before)
     }
     :find(wish) => { expect output("find '{wish.text()}'") == model.find(wish) }
-    :catch_up_all => {
+    :catch_up(ids) => {
       before = model.pairs.size
-      model.catch_up(SearchId.all)
-      expect output("catch-up --all") == model.log(after: before)
+      are_saved = ids.all(id => model.searches.has(id))
+      if are_saved {
+        model.catch_up(if ids.is_empty() { SearchId.all } else { ids })
+      }
+
+      operands = if ids.is_empty() { "--all" } else { ids.map(id => id.name).join(" ") }
+      outcome = run_command("catch-up {operands}")
+      expect outcome.exit_code == Int(not are_saved) and outcome.stdout == model.log(after: before)
     }
     :withdraw(first, rest) => {
       ids = [first] + rest
@@ -746,6 +807,7 @@ table Concurrent | arguments: Str {
   find           | "find 'not php'"
   withdraw       | "withdraw cy"
   catch_up_all   | "catch-up --all"
+  catch_up       | "catch-up paid web"
   log            | "log"
 }
 
@@ -799,7 +861,7 @@ test "record and catch-up log each pair once between them" with scenarios {
   with_store(() => {
     succeed("record", ada + bob)
     succeed("load -", some_searches)
-    commands = ["record", "catch-up --all", "catch-up --all"]
+    commands = ["record", "catch-up --all", "catch-up web paid no-php either"]
     printed = simulate(only: [], () => tasks.map(commands, command => output(command, ada + bob)))
     expect printed.join("") == first_matches and output("log") == first_matches
   })
@@ -1157,6 +1219,23 @@ test "a search that was saved with invisible characters ignores them" with scena
 
     found = output(each("preview", "record"), "\{\"id\":\"a\",\"skills\":[\"rust\",\"{skill}\"]}")
     expect found.lines().filter_map(line => line.cut_last('\t').1).join(" ") == expected
+  })
+}
+
+test "an old store's pairs aren't caught up again, and its searches keep their meaning"
+    with scenarios {
+  with_machine(() => {
+    for (name, contents) in saved_store { write_file("standing-store/{name}", contents) }
+    succeed("remove paid no-php")
+    expect output("record", ada + profile("eve", "go")) == ""
+    succeed("load -", "paid go\nno-php not php")
+    expect output(each("catch-up --all", "catch-up paid no-php"))
+      == "9\teve\tno-php\n10\teve\tpaid\n"
+
+    for (name, contents) in saved_slips { write_file("slips/{name}", contents) }
+    expect output("--store slips record", profile("a", "rust,go ‘php’")) == "1\ta\tcomma\n"
+    expect run_command("--store slips catch-up comma curly minus").stderr
+      == "profiles: 1, candidates: 2, matches: 1, new: 0\n"
   })
 }
 

@@ -1,14 +1,19 @@
 // Matches profiles against a store's segments. A term's lists and their searches are read when a
 // profile first has that term, and are kept for later profiles.
+import ./filing
+import ./ledgers { Census }
 import ./postings { Postings }
 import ./profiles { Id, Profile }
 import ./queries { Query, fits }
 import ./segments
 import ./stores { Store, TableFile }
 import ./tables { Table }
-import ./terms { Term, has_term }
+import ./terms { Counts, Term, has_term }
 
 pub unique type Matcher {
+  // If it's only to match these searches, it files them in memory, and reads no segment's lists.
+  chosen: List<Id>? = none,
+
   files: List<TableFile> = [],
   opened: List<Table> = [],
 
@@ -30,10 +35,17 @@ pub data Matches { search_ids: List<Id>, candidate_count: Size }
 
 pub fn Matcher.new() -> Matcher { Matcher {} }
 
+pub fn Matcher.of_chosen(ids: [Id]) -> Matcher { Matcher { chosen: Set.of(ids).keys().sorted() } }
+
 // Starts again if the store's segments aren't the ones that it has been reading.
 pub fn Matcher.follow(edit self, store: Store) {
   files = store.manifest.segments
   if @files == files { return }
+
+  if @chosen is some(ids) {
+    self = read_chosen(store, ids)
+    return
+  }
 
   self = Matcher { files, opened: store.open(files) }
   for segment in 0..files.size {
@@ -41,6 +53,25 @@ pub fn Matcher.follow(edit self, store: Store) {
       @misnamed.get_or_insert(term, []).extend(positions.map(position => (segment, position)))
     })
   }
+}
+
+// Passes over any that's no longer saved.
+fn read_chosen(store: Store, chosen: [Id]) -> Matcher {
+  var matcher = Matcher { chosen: chosen.list(), files: store.manifest.segments }
+  var opened = store.open(store.manifest.segments), census = Census(store)
+  for id in chosen {
+    query = segments.current_query(edit opened, id) else continue
+    for term in filing.terms_to_count(query) { census.look_up(term) }
+    matcher.add_search(id, query, census.counts)
+  }
+
+  matcher
+}
+
+fn Matcher.add_search(edit self, id: Id, take query: Query, counts: Counts) {
+  _ = @postings.file(@ids.size, query, counts)
+  @ids.push(id)
+  @queries.push(query)
 }
 
 pub fn Matcher.find(edit self, profile: Profile) -> Matches {

@@ -10,20 +10,20 @@ pub type Step =
   | remove(SearchId)
   | record(List<(ProfileId, Person)>)
   | find(Wish)
-  | catch_up_all
+  | catch_up(List<SearchId>)  // With no ids, it's for all of them.
   | withdraw(ProfileId, List<ProfileId>)
   | merge
   | power_cut
 
 pub fn draw_step(edit rng: Rng) -> Step {
-  match rng.below(17) {
+  match rng.below(19) {
     0..=4 => :save(pick(edit rng, SearchId.all), draw_wish(edit rng, depth: rng.between(1, 3)))
     5..=8 => :record([(pick(edit rng, ProfileId.all), draw_person(edit rng))])
     9 => :remove(pick(edit rng, SearchId.all))
     10 => :merge
     11..=12 => :find(draw_wish(edit rng, depth: rng.between(0, 2)))
     13..=14 => :withdraw(pick(edit rng, ProfileId.all), [])
-    15 => :catch_up_all
+    15..=17 => :catch_up(List.filled_by(rng.below(3), _ => pick(edit rng, SearchId.all)))
     else => :power_cut
   }
 }

@@ -77,6 +77,13 @@ pub fn remove(edit store: Store, ids: Set<Id>) {
   builder.seal(edit store)
 }
 
+pub fn check_saved(store: Store, ids: [Id]) {
+  var segments = store.open(store.manifest.segments)
+  for id in ids {
+    if saved_text(edit segments, id) is none { fail UnknownSearch { id } }
+  }
+}
+
 // Replaces the segments from `first` on with one, whose searches are filed by the newest counts.
 pub fn merge(edit store: Store, first: Size) {
   // The segments that are dropped are the ones that are read. A removal has to stay as long as an
@@ -141,6 +148,10 @@ pub fn current_search(edit segments: [Table], position: Size) -> (Id, Query)? {
 
   :saved(filed) = segments[0].value_at<Row>(position) else panic("only saved rows are listed")
   (Id(key[row_prefix.size..]), parse_saved(filed.text))
+}
+
+pub fn current_query(edit segments: [Table], id: Id) -> Query? {
+  parse_saved(try saved_text(edit segments, id))
 }
 
 fn saved_text(edit segments: [Table], id: Str) -> Text? {
