@@ -931,6 +931,57 @@ test "two long recordings take turns, and let a third command in" with scenarios
   })
 }
 
+// Each of these people has so many skills as to fill a batch of the board.
+fn record_large_profiles(ids: [Text]) {
+  skills = List.filled_by(4096, i => "x{i}").join(" ")
+  succeed("record", ids.map(id => profile(id, "go {skills}")).join(""))
+}
+
+// What another command may do while `web` and `work` are being caught up, and the pairs that the
+// last person then gets.
+table Interruption | arguments: Str     | last_pairs: Str {
+  nothing          | "status"           | "web work"
+  withdraw         | "withdraw f"       | ""
+  replace          | "record retrained" | ""
+  remove           | "remove web"       | "work"
+  edit_search      | "save work sql"    | "web"
+  merge            | "merge"            | "web work"
+}
+
+test "a long catch-up lets another command in, and its next batch sees the change" with scenarios {
+  set_time_limit(120s)
+  interruption = each(Interruption.all)
+  with_store(() => {
+    record_large_profiles(["a", "b", "c", "d", "e", "f"])
+    succeed("load -", "web go\nwork not php")
+    write_file("retrained", profile("f", "php"))
+    set_disk_fault(:slow(1s))
+    catching_up = start_command(each("catch-up --all", "catch-up web work"))
+    expect becomes_true(5m, () => catching_up.stdout() != "")
+
+    succeed(interruption.arguments)
+    expect not catching_up.stdout().contains("\td\t")
+    expect catching_up.wait_for_exit(30m) == 0 and catching_up.stdout() == output("log")
+
+    pairs_of_last = output("log").lines().filter_map(line => line.cut_text("\tf\t").1)
+    expect pairs_of_last.join(" ") == interruption.last_pairs
+  })
+}
+
+test "after any failure, catching up again logs the rest" with scenarios {
+  set_time_limit(120s)
+  with_store(() => {
+    record_large_profiles(["a", "b"])
+    succeed("record", profile("c", "go"))
+    succeed("save x go")
+    printed = simulate(() => run_command("catch-up x").stdout)
+    power_loss()
+    kept = output("log")
+    expect kept.starts_with(printed)
+    expect kept + output("catch-up x") == "1\ta\tx\n2\tb\tx\n3\tc\tx\n"
+  })
+}
+
 test "a run that stays open answers each profile, and follows changes to the searches"
     with scenarios {
   with_store(() => {
