@@ -5,7 +5,7 @@ import random
 import system
 import ./boards
 import ./feeds
-import ./ledgers
+import ./ledgers { Ledger }
 import ./made_up
 import ./match_log { Mark }
 import ./matchers { Matcher, Tally }
@@ -127,7 +127,7 @@ fn Run.commit<E>(edit self, log_batch: fn(edit Store) -> (Mark, match_log.State)
 }
 
 pub fn record(folder: Path, file: Path?) {
-  var matcher = Matcher(), tally = Tally {}, run = Run { folder }
+  var matcher = Matcher(), ledger = Ledger(), tally = Tally {}, run = Run { folder }
 
   // This reports a missing store, or another's log, without waiting for input.
   stores.view(folder, store => {
@@ -136,7 +136,9 @@ pub fn record(folder: Path, file: Path?) {
   })
 
   refused = feeds.each_batch(file, batch => {
-    run.commit((edit store) => recording.record(edit store, edit matcher, batch, edit tally))
+    run.commit(
+      (edit store) => recording.record(edit store, edit matcher, edit ledger, batch, edit tally)
+    )
   })
 
   Log.line("{tally}, new: {run.new_count}")
@@ -147,13 +149,14 @@ pub fn record(folder: Path, file: Path?) {
 // to the next, and never a profile, so a withdrawal counts at once.
 pub fn catch_up(folder: Path, chosen: List<Id>?) {
   var matcher = if chosen is some(ids) { Matcher.of_chosen(ids) } else { Matcher() }
-  var tally = Tally {}, run = Run { folder }, rest: Text? = ""
+  var ledger = Ledger(), tally = Tally {}, run = Run { folder }, rest: Text? = ""
   while rest.take() is some(from) {
     run.commit((edit store) => {
       is_first_batch = from.is_empty()
       if is_first_batch and chosen is some(ids) { segments.check_saved(store, ids) }
 
-      (start, end, next) = recording.catch_up(edit store, edit matcher, from, edit tally)
+      (start, end, next) =
+        recording.catch_up(edit store, edit matcher, edit ledger, from, edit tally)
       rest = next
       (start, end)
     })

@@ -4,7 +4,7 @@
 import bytes { Bytes }
 import ./boards
 import ./profiles { Id, Profile }
-import ./stores { Store }
+import ./stores { Store, TableFile }
 import ./tables { Section, Table }
 import ./terms { Counts, Term }
 
@@ -25,7 +25,8 @@ data Change { was: Profile?, now: Profile? }
 
 // The store's ledgers, and the additions that will be its next.
 pub unique type Ledger {
-  sealed: List<Table>,
+  files: List<TableFile> = [],
+  sealed: List<Table> = [],
   added: Map<Id, List<Size>> = Map(),
   added_counts: Map<Text, Int> = Map(),  // By the term's key.
   changes: Map<Id, Change> = Map(),
@@ -53,7 +54,18 @@ spec fn is_next_to_ask(sealed: [Table], table: Table) -> Bool {
   sealed.get(Table.get.calls.size) is some(next) and table.name() == next.name()
 }
 
-pub fn open(store: Store) -> Ledger { Ledger { sealed: store.open(store.manifest.ledgers) } }
+pub fn Ledger.new() -> Ledger { Ledger {} }
+
+// Starts a batch, with the store's ledgers as they are now and no additions. Those that it already
+// has stay open, since reading a large one's directory takes longer than a batch.
+pub fn Ledger.follow(edit self, store: Store) {
+  files = store.manifest.ledgers
+  var sealed = replace(edit @sealed, []), kept = 0
+  while kept < sealed.size and @files.get(kept) == files.get(kept) { kept += 1 }
+  sealed.truncate(kept)
+  sealed.append(store.open(files[kept..]))
+  self = Ledger { files, sealed }
+}
 
 // Returns where the profile's records are in the log, or none if it has never been seen.
 pub fn Ledger.records_of(edit self, id: Id) -> List<Size>? {
@@ -106,7 +118,8 @@ pub NotOnBoard is Shown {
 
 // Their records stay, so that no pair is logged again if they come back.
 pub fn withdraw(edit store: Store, ids: Set<Id>) {
-  var ledger = open(store)
+  var ledger = Ledger()
+  ledger.follow(store)
   for id in ids.keys().sorted() {
     profile = ledger.on_board(id) else fail NotOnBoard { id }
     ledger.change(id, was: profile, now: none)

@@ -1018,6 +1018,24 @@ test "a run that stays open follows a change that leaves the oldest segment alon
   })
 }
 
+test "a run that stays open follows what others do to the ledgers" with scenarios {
+  with_store(() => {
+    record_two_ledgers()
+    succeed("save x zig")
+    process = start_command("record")
+    process.type_text(profile("a", "zig"))
+    expect becomes_true(1s, () => process.stdout() == "1\ta\tx\n")
+
+    succeed("withdraw a")
+    succeed("record", profile("b", "zig"))
+    if each(false, true) { succeed("merge") }
+    process.type_text(profile("a", "zig") + profile("b", "zig") + profile("c", "zig"))
+    process.close_input()
+    expect process.wait_for_exit(1s) == 0 and process.stdout() == "1\ta\tx\n3\tc\tx\n"
+    expect output("find zig") == "a\nb\nc\n" and output("status").contains("board: 42\n")
+  })
+}
+
 test "a file that's damaged or missing stops a recording, and nothing is written over"
     with scenarios {
   with_store(() => {

@@ -11,6 +11,7 @@ import ./stores { Store }
 pub fn record(
   edit store: Store,
   edit matcher: Matcher,
+  edit ledger: Ledger,
   batch: [Profile],
   edit tally: Tally,
 ) -> (Mark, match_log.State) {
@@ -24,7 +25,8 @@ pub fn record(
   claim before match_log.open(_, state, _) { state == (old store).manifest.log }
 
   start = store.manifest.log.end
-  var log = match_log.open(store.folder, store.manifest.log), ledger = ledgers.open(store)
+  var log = match_log.open(store.folder, store.manifest.log)
+  ledger.follow(store)
   matcher.follow(store)
 
   for profile in batch {
@@ -45,11 +47,13 @@ pub fn record(
 pub fn catch_up(
   edit store: Store,
   edit matcher: Matcher,
+  edit ledger: Ledger,
   from: Str,
   edit tally: Tally,
 ) -> (Mark, match_log.State, Text?) {
   start = store.manifest.log.end
-  var log = match_log.open(store.folder, store.manifest.log), ledger = ledgers.open(store)
+  var log = match_log.open(store.folder, store.manifest.log)
+  ledger.follow(store)
   matcher.follow(store)
 
   batch = ledger.read_batch(from)
