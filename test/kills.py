@@ -1,5 +1,5 @@
 #!/usr/bin/env python3
-"""Kills real runs partway through, and compares the log with testing every search in Python."""
+"""Kills real runs partway through, and compares what's left with testing every search in Python."""
 import json
 import os
 import random
@@ -31,41 +31,83 @@ def compile_search(line):
     return name, eval("lambda skills, salary: " + source)
 
 
-search_lines = run("invent", "searches", "3000").splitlines()
-profile_text = run("invent", "profiles", "6000")
-with open("profiles", "w") as file:
-    file.write(profile_text)
+def pairs_of(search_lines, profile_lines):
+    searches = [compile_search(line) for line in search_lines]
+    pairs = set()
+    for profile in map(json.loads, profile_lines):
+        skills, salary = set(profile["skills"]), profile.get("salary")
+        pairs.update((profile["id"], name) for name, fits in searches if fits(skills, salary))
+    return pairs
 
-searches = [compile_search(line) for line in search_lines]
-expected = []
-for profile in map(json.loads, profile_text.splitlines()):
-    skills, salary = set(profile["skills"]), profile.get("salary")
-    expected += [(profile["id"], name) for name, fits in searches if fits(skills, salary)]
+
+def finish_after_kills(command, rival):
+    """Kills it and rival(attempt) again and again, lets it finish, and returns what it printed."""
+    printed = []
+    for attempt in range(20):
+        with open("out", "w") as out:
+            runs = [subprocess.Popen([PROGRAM, *command], stdout=out),
+                    subprocess.Popen([PROGRAM, *rival(attempt)], stdout=subprocess.DEVNULL)]
+            for process in runs:
+                time.sleep(random.uniform(0, 0.01 * attempt))
+                process.kill()
+            for process in runs:
+                assert process.wait() in (0, -9)
+        with open("out") as out:
+            printed += [line for line in out if line.endswith("\n")]
+    return printed + run(*command).splitlines(keepends=True)
+
+
+def check_log(expected, printed):
+    log = run("log").splitlines(keepends=True)
+    rows = [line.split() for line in log]
+    assert [int(row[0]) for row in rows] == list(range(1, len(rows) + 1)), "the numbers have a gap"
+    assert sorted((row[1], row[2]) for row in rows) == sorted(expected), "the log is wrong"
+    assert len(set(printed)) == len(printed), "a match was printed twice"
+    assert set(printed) <= set(log), "a match was printed and then lost"
+
+
+def write_lines(name, lines):
+    with open(name, "w") as file:
+        file.writelines(line + "\n" for line in lines)
+
+
+search_lines = run("invent", "searches", "3000").splitlines()
+profile_lines = run("invent", "profiles", "6000").splitlines()
+write_lines("profiles", profile_lines)
+expected = pairs_of(search_lines, profile_lines)
+assert len(expected) > 10000, "too few matches to show anything"
 
 run("init")
 for part in (search_lines[:2500], search_lines[2500:2950], search_lines[2950:]):
     run("load", "-", text="\n".join(part))
 
 random.seed(1)
-printed = []
-for attempt in range(20):
-    with open("out", "w") as out:
-        commands = [["record", "profiles"], ["merge"] if attempt > 5 else ["record", "profiles"]]
-        runs = [subprocess.Popen([PROGRAM, *commands[0]], stdout=out),
-                subprocess.Popen([PROGRAM, *commands[1]], stdout=subprocess.DEVNULL)]
-        for process in runs:
-            time.sleep(random.uniform(0, 0.01 * attempt))
-            process.kill()
-        for process in runs:
-            assert process.wait() in (0, -9)
-    with open("out") as out:
-        printed += [line for line in out if line.endswith("\n")]
+record = ["record", "profiles"]
+printed = finish_after_kills(record, lambda attempt: ["merge"] if attempt > 5 else record)
+check_log(expected, printed)
 
-printed += run("record", "profiles").splitlines(keepends=True)
-log = run("log").splitlines(keepends=True)
-rows = [line.split() for line in log]
-assert [int(row[0]) for row in rows] == list(range(1, len(rows) + 1)), "the numbers have a gap"
-assert sorted((row[1], row[2]) for row in rows) == sorted(expected), "the log is wrong"
-assert len(set(printed)) == len(printed), "a match was printed twice"
-assert set(printed) <= set(log), "a match was printed and then lost"
-assert len(expected) > 10000, "too few matches to show anything"
+# Some people change, and some leave.
+changed = run("invent", "profiles", "1000", "--seed", "2").replace('"p2-', '"p1-').splitlines()
+write_lines("changed", changed)
+printed += finish_after_kills(["record", "changed"], lambda _: ["merge"])
+expected |= pairs_of(search_lines, changed)
+board = {json.loads(line)["id"]: line for line in profile_lines + changed}
+leavers = random.sample(sorted(board), 500)
+run("withdraw", *leavers)
+for leaver in leavers:
+    del board[leaver]
+
+# New searches are caught up by name and then all together, while some of the board is sent again.
+late_lines = run("invent", "searches", "1000", "--seed", "2").splitlines()
+run("load", "-", text="\n".join(late_lines))
+named = ["catch-up"] + [line.split()[0] for line in late_lines[:500]]
+printed += finish_after_kills(named, lambda attempt: ["merge"] if attempt % 2 else named)
+check_log(expected | pairs_of(late_lines[:500], board.values()), printed)
+
+write_lines("again", random.sample(list(board.values()), 3000))
+printed += finish_after_kills(["catch-up", "--all"], lambda _: ["record", "again"])
+check_log(expected | pairs_of(late_lines, board.values()), printed)
+
+for line in late_lines[:20] + ["all go or not go"]:
+    found = sorted(person for person, _ in pairs_of([line], board.values()))
+    assert run("find", line.split(" ", 1)[1]).split() == found, "the board is wrong"
