@@ -4,7 +4,7 @@
 // ledger's counts.
 import bytes { Bytes }
 import ./profiles { Id, Profile, Salary }
-import ./tables { Table }
+import ./tables { Section, Table }
 
 // This sorts before the ledgers' other prefixes, so the rows are written first.
 const row_prefix = "b:"
@@ -70,13 +70,54 @@ pub fn read_batch(edit ledgers: [Table], from: Str, max_size: Size = usual_batch
 
 // Rows have to be added in the order of their ids. One with no profile hides the older ledgers'.
 pub fn add_row(edit writer: tables.Writer, id: Id, profile: Profile?) {
-  writer.add(row_prefix + id, row_of(profile))
+  write_row(edit writer, id, row_of(profile))
 }
 
 // Writes each id's newest row. A withdrawal has to stay as long as an older ledger may have the id.
 pub fn merge_rows(edit ledgers: [Table], edit writer: tables.Writer, keeps_withdrawals: Bool) {
+  // Whatever the ledgers hold, each id's newest row is kept.
+  claim every sections: List<Section<Row>> {
+    if succeeds and tables.holds(old ledgers, row_prefix, sections) {
+      every section in sections {
+        every id in section.keys {
+          was_kept(id, tables.values_of(sections, id), keeps_withdrawals)
+        }
+      }
+    }
+  }
+
+  // No other row is written, so what was replaced or withdrawn is gone.
+  claim every sections: List<Section<Row>> {
+    if succeeds and tables.holds(old ledgers, row_prefix, sections) {
+      every write_row(_, id, row) returned _ { tables.values_of(sections, id).last() == row }
+    }
+  }
+
   tables.each_merged<Row>(edit ledgers, row_prefix, (id, rows) => {
     newest = rows[rows.size - 1]
-    if keeps_withdrawals or newest is not :withdrawn { writer.add(row_prefix + id, newest) }
+    if keeps_withdrawals or newest is not :withdrawn { write_row(edit writer, id, newest) }
   })
+
+  prove every tables.visit_key<Row>(id, rows, _) returned _ {
+    was_kept(id, rows, keeps_withdrawals)
+  }
+
+  prove every write_row(_, id, row) returned _ {
+    any tables.visit_key<Row>(key, rows, _) returned _ { key == id and rows.last() == row }
+  }
+
+  prove every sections: List<Section<Row>> {
+    if tables.holds(old ledgers, row_prefix, sections) {
+      tables.visited_only_as_held(sections) and every section in sections {
+        every id in section.keys { tables.was_visited(sections, id) }
+      }
+    }
+  }
 }
+
+spec fn was_kept(id: Str, rows: [Row], keeps_withdrawals: Bool) -> Bool {
+  (rows.last() is some(:withdrawn) and not keeps_withdrawals)
+    or any write_row(_, written, row) returned _ { written == id and rows.last() == row }
+}
+
+fn write_row(edit writer: tables.Writer, id: Str, row: Row) { writer.add(row_prefix + id, row) }

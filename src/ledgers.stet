@@ -118,9 +118,20 @@ pub NotOnBoard is Shown {
 
 // Their records stay, so that no pair is logged again if they come back.
 pub fn withdraw(edit store: Store, ids: Set<Id>) {
+  // Nothing is sealed until each of them has been found on the board, and taken off it.
+  claim before Ledger.seal(_, _) {
+    every id in ids {
+      (any Ledger.on_board(_, asked) returned some(_) { asked == id })
+        and any Ledger.change(_, changed, _, now) returned _ { changed == id and now is none }
+    }
+  }
+
+  claim before Ledger.change(_, id, _, _) { ids.has(id) }
+  claim if succeeds { Ledger.seal returned _ }
+
   var ledger = Ledger()
   ledger.follow(store)
-  for id in ids.keys().sorted() {
+  for id in ids {
     profile = ledger.on_board(id) else fail NotOnBoard { id }
     ledger.change(id, was: profile, now: none)
   }
@@ -180,6 +191,10 @@ spec fn was_written(id: Str, offsets: [Size]) -> Bool {
   }
 }
 
+spec fn was_placed(id: Id, profile: Profile?) -> Bool {
+  any boards.add_row(_, added, kept) returned _ { added == id and identical(kept, profile) }
+}
+
 // Adds the additions to the store as its newest ledger, if there are any.
 pub fn Ledger.seal(self, edit store: Store) {
   // All of the new records are written, and the older ledgers stay.
@@ -187,7 +202,12 @@ pub fn Ledger.seal(self, edit store: Store) {
     every id, offsets in @added { was_written(id, offsets) }
   }
 
-  claim if succeeds and not @added.is_empty() {
+  // So is each change to the board.
+  claim if succeeds {
+    every id, change in @changes { was_placed(id, change.now) }
+  }
+
+  claim if succeeds and not (@added.is_empty() and @changes.is_empty()) {
     any Store.seal(_, _, _, _) returned file {
       store.manifest.ledgers == old store.manifest.ledgers + [file]
     }
@@ -196,7 +216,13 @@ pub fn Ledger.seal(self, edit store: Store) {
   if @added.is_empty() and @changes.is_empty() { return }
 
   var writer = tables.Writer()
-  for id in @changes.keys().sorted() {
+  changed_ids = @changes.keys().sorted()
+  prove every id, _ in @changes { changed_ids.has(id) }
+  for done, id in changed_ids {
+    invariant every earlier in changed_ids[..done] {
+      @changes.get(earlier) is some(change) and was_placed(earlier, change.now)
+    }
+
     change = @changes[id]
     boards.add_row(edit writer, id, change.now)
     store.manifest.board_count += Int(change.now is not none) - Int(change.was is not none)
@@ -231,7 +257,11 @@ pub fn merge(edit store: Store, first: Size) {
     (old store).manifest.ledgers.slice(first, (old store).manifest.ledgers.size) == files
   }
 
-  claim before Store.seal(_, _, _, _) { merge_records returned _ and merge_counts returned _ }
+  claim before Store.seal(_, _, _, _) {
+    boards.merge_rows returned _ and merge_records returned _ and merge_counts returned _
+  }
+
+  claim before boards.merge_rows(_, _, keeps_withdrawals) { keeps_withdrawals == (first > 0) }
   claim if succeeds {
     any Store.seal(_, _, _, _) returned file {
       store.manifest.ledgers == (old store).manifest.ledgers.first_items(first) + [file]

@@ -69,6 +69,12 @@ fn read_chosen(store: Store, chosen: [Id]) -> Matcher {
 }
 
 fn Matcher.add_search(edit self, id: Id, take query: Query, counts: Counts) {
+  // Every profile that fits it will retrieve it, under its own number.
+  claim @ids == old @ids + [id] and @queries == old @queries + [query]
+  claim every profile: Profile {
+    if fits(profile, query) { postings.retrieves(@postings, profile, old @ids.size) }
+  }
+
   _ = @postings.file(@ids.size, query, counts)
   @ids.push(id)
   @queries.push(query)

@@ -24,6 +24,13 @@ pub fn record(
   // The log is checked against the manifest's stamp.
   claim before match_log.open(_, state, _) { state == (old store).manifest.log }
 
+  // Every profile is put on the board before that ledger is sealed.
+  claim before Ledger.seal(_, _) {
+    every profile in batch {
+      any Ledger.keep(_, kept, _) returned _ { identical(kept, profile) }
+    }
+  }
+
   start = store.manifest.log.end
   var log = match_log.open(store.folder, store.manifest.log)
   ledger.follow(store)
@@ -51,13 +58,43 @@ pub fn catch_up(
   from: Str,
   edit tally: Tally,
 ) -> (Mark, match_log.State, Text?) {
+  // It commits by the same rules as `record`.
+  claim before Writer.add(_, _, _) { Writer.sync never called and Ledger.seal never called }
+  claim if succeeds {
+    Ledger.seal returned _ and any Writer.sync(_) returned synced { store.manifest.log == synced }
+  }
+
+  claim before match_log.open(_, state, _) { state == (old store).manifest.log }
+
+  // It only logs for someone whom it has read from the board in this change, and only the searches
+  // that they then match.
+  claim before Ledger.read_batch(_, _) {
+    any Ledger.follow(_, followed) returned _ { followed.manifest == (old store).manifest }
+  }
+
+  claim before record_profile(_, _, profile, matched) {
+    (any Ledger.read_batch(_, _) returned batch { batch.profiles.has(profile) })
+      and any Matcher.find(_, asked) returned matches {
+        asked == profile and matches.search_ids == matched
+      }
+  }
+
+  // Nobody in the batch is passed over.
+  claim if succeeds {
+    any Ledger.read_batch(_, _) returned batch {
+      result.2 == batch.rest and every profile in batch.profiles { was_caught_up(profile) }
+    }
+  }
+
   start = store.manifest.log.end
   var log = match_log.open(store.folder, store.manifest.log)
   ledger.follow(store)
   matcher.follow(store)
 
   batch = ledger.read_batch(from)
-  for profile in batch.profiles {
+  for done, profile in batch.profiles {
+    invariant every earlier in batch.profiles[..done] { was_caught_up(earlier) }
+
     matches = matcher.find(profile)
     tally.add(matches)
     if matches.search_ids.is_empty() { continue }
@@ -67,6 +104,15 @@ pub fn catch_up(
   store.manifest.log = log.sync()
   ledger.seal(edit store)
   (start, store.manifest.log, batch.rest)
+}
+
+spec fn was_caught_up(profile: Profile) -> Bool {
+  any Matcher.find(_, asked) returned matches {
+    asked == profile
+      and (matches.search_ids.is_empty() or any record_profile(_, _, recorded, matched) returned _ {
+        recorded == profile and matched == matches.search_ids
+      })
+  }
 }
 
 // Returns whether the profile had never been seen.
