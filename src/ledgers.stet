@@ -171,6 +171,7 @@ fn count_terms(edit counts: Map<Text, Int>, profile: Profile, step: Int) {
         == added_count(old counts, other) + (if own_terms[..done].has(other) { step } else { 0 })
     }
 
+    // No other term shares this one's count.
     prove every other: Term { (other.key() == term.key()) == (other == term) } by {
       terms.keys_differ(other, term)
     }

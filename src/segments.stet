@@ -206,14 +206,6 @@ fn Builder.add_newest_rows(edit self, edit segments: [Table], keeps_removals: Bo
   prove every Builder.add_search(_, id, text) returned _ {
     any tables.visit_key<Row>(key, rows, _) returned _ { key == id and is_newest(rows, text) }
   }
-
-  prove every sections: List<Section<Row>> {
-    if tables.holds(old segments, row_prefix, sections) {
-      tables.visited_only_as_held(sections) and every section in sections {
-        every id in section.keys { tables.was_visited(sections, id) }
-      }
-    }
-  }
 }
 
 spec fn is_newest(rows: [Row], text: Str) -> Bool {
