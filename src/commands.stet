@@ -166,6 +166,8 @@ pub fn catch_up(folder: Path, chosen: List<Id>?) {
 }
 
 pub fn find(folder: Path, written: Str) {
+  claim stores.change never called
+
   query = read_query(written, none).query()
   var opened = stores.view(folder, store => store.open(store.manifest.ledgers))
   io.with_stdout(add => boards.each_profile(edit opened, profile => {

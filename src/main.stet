@@ -56,6 +56,9 @@ claim never uses stores.save except [stores.create, stores.change]
 claim never uses io.remove except [stores.Store.remove_table]
 claim never uses match_log.Writer.add except [recording.record_profile]
 
+// Only sending a profile puts it on the board, so nothing else brings back someone who has left.
+claim never uses ledgers.Ledger.keep except [recording.record]
+
 const input_refused = 1
 const file_failed = 3
 
