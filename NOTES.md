@@ -1,7 +1,10 @@
 # Notes
 
 ## Open questions
-None.
+- Must every single `record` or `withdraw` be quick, or is a rare slow one all right? Ledgers merge by
+  themselves as before, and now hold the board. With a million profiles, about one change in some
+  hundreds of thousands merges them all, and takes 1 to 2 s. Leaving large merges to `merge` would end
+  that, but a store that's never merged would then grow without limit.
 
 ## Rules that must always hold
 1. A profile matches exactly the searches that testing each one would find, including searches made

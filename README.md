@@ -16,6 +16,13 @@ That prints each new match's number, profile and search. Sending Ada again print
     1	ada	backend
     2	ada	no-php
 
+Ada stays on the *board*, so a search that's saved later can hear of her too, until she leaves:
+
+    standing find 'rust and not php'
+    standing save rusty rust
+    standing catch-up rusty
+    standing withdraw ada
+
 To see a merge improve the filing, compare the candidates that the two previews report:
 
     standing invent searches 100000 | standing load -
@@ -34,10 +41,13 @@ The store is the folder standing-store, or the one that `--store DIR` names.
 | `load FILE` | Saves a line of `ID QUERY` for each search, all or none. `-` is standard input |
 | `remove ID...` | Removes searches, all or none |
 | `list` | Prints each search, and the terms that it's filed under |
-| `record [FILE]` | Matches profiles, one JSON object to a line, and logs and prints the new pairs |
+| `record [FILE]` | Matches profiles, one JSON object to a line, logs and prints the new pairs, and puts each profile on the board |
 | `preview [FILE]` | Prints every search that each profile fits, and records nothing |
+| `find QUERY` | Prints the id of each profile on the board that fits, and changes nothing |
+| `catch-up ID...` | Matches those searches against the board, and logs and prints the new pairs. `--all`, in place of ids, is every search |
+| `withdraw ID...` | Takes profiles off the board, all or none. Their matches stay in the log |
 | `log [--after N]` | Prints the log. To follow it, pass the last number that you handled |
-| `merge` | Merges all the segments, and files every search by the newest counts |
+| `merge` | Merges all the segments, files every search by the newest counts, and erases withdrawn and replaced profiles |
 | `status` | Prints the totals and the files |
 | `invent searches\|profiles COUNT [--seed N]` | Prints made-up input |
 
@@ -55,9 +65,30 @@ and in searches. A new query has them dropped before it's read, and is saved wit
 The exit code is 1 for a refused search, id or profile, 2 for a wrong command line, such as one with
 a malformed id, and 3 if the store or another file can't be used.
 
+## The board
+The board has the latest profile that `record` accepted for each person, whether or not it matched.
+In `status`, `board` counts those, and `profiles` every id that was ever recorded. `save` and `load`
+match nobody by themselves. `find` and `catch-up` go in the order of the profiles' ids. A long
+catch-up commits in batches, and each sees the searches and the board as they are then. If it's
+killed, run it again.
+
+The counts that filing goes by follow the board: each profile counts once, with the terms that it has
+now. Once `merge` has succeeded, the files have only the id and the pairs of a profile that was
+withdrawn or replaced before it. The old files are removed, not overwritten, so a backup, or a command
+that still has them open, keeps what they held.
+
+**A store from an earlier version** opens with an empty board, and a profile joins it when it's next
+sent. Its earlier pairs stay recorded. The counts that earlier versions made stay for good, with the
+names of their skills, and the board's are added to them. Those versions can't open a store once this
+one has changed it.
+
+With a million made-up profiles, the ledgers took 110 MB. Recording or withdrawing one took about 12 ms,
+and so did `save`. `find` took 1 s, and `catch-up` 6 s for a search that 4,000 fit and 16 s for one that
+most do. `merge` took 1 to 2 s, and so does the rare change that sets off a merge of all the ledgers.
+
 ## The files
 - **segment-N** has searches, and their lists by term. It never changes once it's sealed.
-- **ledger-N** is sealed too. It has the terms' counts, and where each profile is in the log.
+- **ledger-N** is sealed too. It has the board, the terms' counts, and where each profile is in the log.
 - **matches** is the log, which only grows. Each batch ends with a random stamp.
 - **manifest** names the live segments and ledgers, and has the log's end and last stamp. Replacing
   it is what commits a change, so the log and the ledgers can't disagree after a crash.
@@ -65,15 +96,15 @@ a malformed id, and 3 if the store or another file can't be used.
 
 Small segments and ledgers merge by themselves. Everything is read through a checksum. Back up and
 restore the folder as a whole, while no command is changing it, and not by hard links. An older
-manifest that's put back may pass for a crash. The next `record` then cuts the later matches off the
+manifest that's put back may pass for a crash. The next batch then cuts the later matches off the
 log, and gives their numbers to others.
 
 If another store or copy has replaced the log, or rewritten it from some point to its end, the stamp
-is gone. `log` and `record` then say that it's damaged, exit with 3, and print and add no match. That's
-what happens to one of two copies made by `cp -al` once both have recorded, and the matches that were
-written over are lost. A store from an earlier version has this check from its next recorded match
-on, and that version can't open a store once this one has changed it. Whatever a copy only adds after
-this store's last match passes for a crash's leftovers, and is never shown.
+is gone. `log`, `record` and `catch-up` then say that it's damaged, exit with 3, and print and add no
+match. That's what happens to one of two copies made by `cp -al` once both have recorded, and the
+matches that were written over are lost. A store from before there were stamps has this check from its
+next recorded match on. Whatever a copy only adds after this store's last match passes for a crash's
+leftovers, and is never shown.
 
 With a million made-up searches, `load` took 5 s and `merge` 3 s. The merge cut the candidates for a
 profile from 105,000 to 27,000, of which 6,000 matched. A profile then took 12 ms in a run of 1,000,
@@ -102,9 +133,10 @@ over a row that a newer segment has replaced, and noticing new segments during a
   at the top of a query too. A skill that all its parts share isn't compared (see NOTES.md).
 - Every term that the choice depends on has been looked up, even under a `not`. A lookup asks each
   ledger that it was given, and adds up their answers.
-- Adding a profile to a ledger in memory adds one to each of its terms' counts, and to no other.
+- Changing a profile in memory takes one from the count of each term that the old one had, adds one
+  for each that the new one has, and changes no other count.
 
-Only tested: ties, counting a profile just once, and saving the counts and opening the right ledgers.
+Only tested: ties, finding the old profile, and saving the counts and opening the right ledgers.
 
 **Never twice.** Proved:
 - A profile's matches have no id twice, and nor does any record that's added to the log.
@@ -115,12 +147,28 @@ Only tested: ties, counting a profile just once, and saving the counts and openi
 Only tested: that tables and the log give back what was put in them, and so that no pair is recorded
 twice or lost from one run to the next.
 
+**The board.** Proved:
+- A batch of `record` hands each of its profiles to the ledger before that's sealed, and no other
+  command puts a profile on the board. Each change that the ledger then has is passed to its table.
+- `withdraw` seals nothing until it has found each of its ids on the board and asked for its removal,
+  and it asks for no other's.
+- A batch of `catch-up` only records for profiles that it has just read from the board, and only what
+  the matcher found for them. It passes over none that it has read. `find` starts no change.
+
+Only tested: that reading the board, by id, whole or in batches, gives each person's latest profile
+and nobody who has withdrawn. So what `find` prints is only tested, and so is that a catch-up covers
+the whole board and stops logging for someone who withdraws. Also following the searches that it was
+given, that an unchanged profile adds nothing, and the number in `status`.
+
 **Merges.** Proved, if the old tables are sorted and each read gives what the table holds:
-- A merge of ledgers passes every record of every profile to the new table, and each term's total.
+- A merge of ledgers passes every record of every profile to the new table, and each term's total if
+  that isn't 0. Of the board, it passes each id's newest row and no older one. It keeps the
+  withdrawals unless it takes in the oldest ledger.
 - A merge of segments files again the newest row of each search, and no replaced or removed one. It
   keeps the removals unless it takes in the oldest segment.
 
-Only tested: writing the new table and putting it in the old ones' place, and when to merge.
+Only tested: writing the new table and putting it in the old ones' place, when to merge, and that no
+file is left with what a withdrawn or replaced profile said.
 
 **Commits, damage and the log.** Proved:
 - A change asks for the exclusive lock before it reads the manifest, and clears away unused files
@@ -143,13 +191,14 @@ store's records would pass for sound if they were spliced into the log, lined up
 
 **The tests:**
 - Generated and long seeded runs are compared with a plain model: the matches, the log, the totals,
-  what each search is filed under, and the number of candidates.
+  the board, what each search is filed under, and the number of candidates.
 - Simulations kill the program, cut the power and fail the disk at its file operations, and run
-  commands side by side.
+  commands side by side, which includes withdrawals and edits during a long catch-up.
 - Each byte of a small store is changed in turn, and stores from earlier versions are read.
 - Every kind of space, punctuation and ignored character is tried in searches and skills.
 - A copy's log is put in a store's place from each byte on, during a batch and during a read. Two
   hard-linked copies record at once.
 - The bytes that a lookup reads are counted, and so are those that it takes to notice another's log.
 - Scripts kill the built program and compare its log with a check of every search in Python, read a
-  log of 15 MB from many points, send very long lines, and load two million searches.
+  log of 15 MB from many points, send very long lines, load two million searches, and put a million
+  profiles on the board.
