@@ -1,10 +1,11 @@
 # Notes
 
 ## Open questions
-- Must every single `record` or `withdraw` be quick, or is a rare slow one all right? Ledgers merge by
-  themselves as before, and now hold the board. With a million profiles, about one change in some
-  hundreds of thousands merges them all, and takes 1 to 2 s. Leaving large merges to `merge` would end
-  that, but a store that's never merged would then grow without limit.
+- May the log have the same profile and search id twice, if the id was two different searches'? Say
+  that Ada was logged with `acme-web`, and after a rename another search has that id, by `save` or by
+  `rename`. For now she isn't logged for that search while it has the id, as after `remove` and `save`,
+  since a reader of the log would see a repeat (rule 3). So this is an exception to rule 12: a search
+  that takes a used id doesn't hear of those who were logged with it. `find` still shows them.
 
 ## Rules that must always hold
 1. A profile matches exactly the searches that testing each one would find, including searches made
@@ -13,7 +14,8 @@
 2. A search that requires several terms is filed under the rarest. A merge chooses again from the
    newest counts, and never changes what matches.
 3. The same search and profile are never recorded twice, whatever crashes or is sent again, and
-   whichever of `record` and `catch-up` finds them, also when they run at once.
+   whichever of `record` and `catch-up` finds them, also when they run at once. A renamed search is
+   the same search, so it isn't recorded again with anyone whom it had under an earlier id.
 4. A search or a match that has been acknowledged is never lost, and a removed search never returns.
 5. A damaged file is reported. It's never taken for an empty one, or for other data.
 6. Commands that run at the same time don't lose or repeat each other's work.
@@ -25,6 +27,9 @@
     even by a catch-up that's under way.
 11. Once `merge` has succeeded, the files hold only the id and the pairs of a profile that was
     withdrawn or replaced before it. The counts that earlier versions made are the one exception.
+12. A rename changes only what a search is called. It's still the same search, and fits the same people.
+13. Whatever crashes or runs at the same time, a search that's being renamed is saved under just one of
+    its two ids, and under the new one once `rename` has succeeded.
 
 ## Other rules that a user would notice
 - An id is one word with no control characters, and its case counts. Skills and keywords ignore case,
@@ -47,8 +52,10 @@
 - A profile is unchanged if it has the same salary and skills, however those are ordered or spelled.
 - `withdraw` counts an id that's given twice once. Someone whom only an earlier version recorded isn't
   on the board, so it refuses them.
-- A pair is two ids, also after a search is edited, or removed and saved again. So its employer
-  doesn't hear about a profile a second time.
+- A search keeps its pairs when it's edited, renamed, or removed and saved again under the id that it
+  had last. So its employer doesn't hear about a profile a second time.
+- A search that's saved under an id that a rename has freed is another search. What's logged for one of
+  the two doesn't count for the other, but the same two ids are never logged twice.
 - Each profile on the board counts once, with the terms that it has now. What earlier versions counted
   is added to that, so someone whom they recorded counts twice once they're sent again. `status` says
   how many profiles a segment was filed by in the same way.
@@ -60,23 +67,27 @@
   to fewer terms, and then to the first written. An `or` takes the choices of all its parts.
 - Each alternative of an `or` chooses its terms by itself. So `a and b or a and c` can be filed under
   `b` and `c` though `a` is rarer than the two together. That costs candidates, and never a match.
-- A search keeps its filing until its segment is merged. Only changes to the searches and `merge` do
-  that, so run `merge` after the first profiles have come in. Saving the same text again does nothing.
+- A search keeps its filing until it's renamed or its segment is merged. Only changes to the searches
+  and `merge` do that, so run `merge` after the first profiles have come in. Saving the same text again
+  does nothing.
 - `record` prints a match only once it's durable. A crash can come in between, so the log may have
   matches that were never printed. A profile's new matches are in the order of the searches' ids.
 - `record` commits what has arrived, a buffer at a time. Each batch sees the searches as they are
   then. `preview` uses those that were saved when it started.
 - `catch-up` goes through the board once, in the order of the ids, and checks the ids that it was given
   in its first batch. A search that's saved or edited meanwhile is only matched against the rest.
+  One that's renamed is passed over if it was asked for by its id, and goes on as the new id in `--all`.
 - `record` and `catch-up` report another's log even if they have no profile to match, and leave that
   file as it is. A log counts as another's even if that copy recorded the very same matches.
 - Whatever comes after this store's last match is taken for a crash's leftovers, even if a copy wrote
   it. `log` doesn't show it, and the next batch cuts it off. If the store has no match yet, that's any log.
 - Commands that are waiting for a batch go before the next one, in any order. `record` and `catch-up`
   give them up to twice as long as that batch took, and any change gives those ahead of it 0.1 s.
+- Ledgers merge by themselves, so a rare `record` or `withdraw` is slow.
 - `merge` exits with 3 if it can't remove a file that it has replaced. Other changes only warn.
 - After exit code 3, the change or the last batch may or may not have been made. Repeating it is safe.
 - `load` refuses a file that has an id twice, and `remove` refuses an id that isn't saved.
+- If the old id isn't saved and the new one is, as when a rename is repeated, `rename` names both.
 - `load` ignores byte-order marks at the start of any line. One that's anywhere else in an id stays.
 - `load` accepts a last line with no line break, so a file that's cut short can save half a query.
 - An older manifest that's put back may pass for a crash, which is an exception to rules 4 and 5.
