@@ -81,6 +81,10 @@ pub fn remove(folder: Path, ids: [Id]) {
   change_and_merge(folder, (edit store) => segments.remove(edit store, Set.of(ids)))
 }
 
+pub fn rename(folder: Path, old_id: Id, new_id: Id) {
+  change_and_merge(folder, (edit store) => segments.rename(edit store, old_id, new_id))
+}
+
 pub fn list(folder: Path) {
   var opened = stores.view(folder, store => store.open(store.manifest.segments))
   io.with_stdout(add => segments.each_search(edit opened, (id, filed) => {

@@ -20,6 +20,7 @@ type Command =
   | save(id: Id, query: Text)  // save a search, or replace the one with this id
   | load(file: cli.FileOrDash)  // save all the searches in a file, each a line of ID QUERY, or none
   | remove(ids: Ids)  // remove searches
+  | rename(old: Id, new: Id)  // give a search another id
   | list  // print each search, and the terms that it's filed under
   | record(profiles: cli.FileOrDash?)  // match profiles, and log and print the pairs that are new
   | preview(profiles: cli.FileOrDash?)  // print what profiles match, and record nothing
@@ -69,6 +70,7 @@ fn run(options: Options) -> u8 {
     :save(id, query) => commands.save(folder, id, query)
     :load(file) => commands.load(folder, file.path())
     :remove(ids) => commands.remove(folder, ids)
+    :rename(old_id, new_id) => commands.rename(folder, old_id, new_id)
     :list => commands.list(folder)
     :record(file) => commands.record(folder, file?.path())
     :preview(file) => commands.preview(folder, file?.path())
@@ -89,7 +91,7 @@ fn main() -> u8 {
   run(options) catch e {
     code: u8 = match e {
       commands.BadInput(_) | commands.RefusedProfiles(_) => input_refused
-      segments.UnknownSearch(_) | ledgers.NotOnBoard(_) => input_refused
+      segments.UnknownSearch(_) | segments.IdInUse(_) | ledgers.NotOnBoard(_) => input_refused
       else => file_failed
     }
 

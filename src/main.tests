@@ -439,6 +439,67 @@ test "whatever fails, a batch is caught up wholly or not at all, and never twice
   })
 }
 
+test "a renamed search is listed and logged as its new id, and the log's old lines stay"
+    with scenarios {
+  with_store(() => {
+    succeed("load -", "acme-backend Rust or go\nacme-web react\nbolt-any not php\n")
+    earlier = "1\tada\tacme-backend\n2\tada\tbolt-any\n"
+    expect output("record", `{"id":"ada","skills":["rust"],"salary":120000}`) == earlier
+    expect run_command("rename acme-backend globex-backend") == CommandResult {}
+    expect output("status").starts_with("searches: 3\nprofiles: 1\nmatches: 2\nboard: 1\n")
+
+    refusal = run_command("rename acme-web bolt-any")
+    expect refusal.exit_code == 1 and refusal.stdout == "" and refusal.stderr.contains("bolt-any")
+    expect output("list").lines() == [
+      "acme-web\treact\tskill:react",
+      "bolt-any\tnot php\teveryone",
+      "globex-backend\tRust or go\tskill:rust, skill:go",
+    ]
+
+    later = "3\tbo\tacme-web\n4\tbo\tbolt-any\n5\tbo\tglobex-backend\n"
+    expect output("record", profile("bo", "Go react")) == later
+    expect output("log") == earlier + later
+  })
+}
+
+test "a rename frees the old id, whichever id sorts first" with scenarios {
+  new_id = each("a", "z")
+  with_store(() => {
+    succeed("load -", each("", ballast()) + "m go")
+    succeed("rename m {new_id}")
+    if each(false, true) { succeed("merge") }
+    expect output("preview", ada) == "ada\t{new_id}\n"
+    expect run_command("remove m").exit_code == 1 and run_command("catch-up m").exit_code == 1
+
+    succeed("save m php")
+    expect output("preview", ada + bob) == "ada\t{new_id}\nbob\tm\n"
+  })
+}
+
+test "a rename that's refused names the id, and changes nothing" with scenarios {
+  with_store(() => {
+    succeed("load -", ballast() + "a go\nb sql\ngone php")
+    succeed("remove gone")
+    before = store_files()
+    for (operands, reason) in [
+      ("gone c", "there's no search with the id gone"),
+      ("c c", "there's no search with the id c"),
+      ("a b", "there's already a search with the id b"),
+      ("a a", "there's already a search with the id a"),
+      ("c b", "there's no search with the id c, and there's already a search with the id b"),
+    ] {
+      expect run_command("rename {operands}")
+        == CommandResult { exit_code: 1, stderr: "standing: {reason}\n" }
+    }
+
+    for operands in ["", "a", "a c d", "a 'c d'", "'c d' a", "a ''"] {
+      expect run_command("rename {operands}").exit_code == 2
+    }
+
+    expect store_files() == before
+  })
+}
+
 test "a no-break space is a space, in a search and in a profile" with scenarios {
   with_store(() => {
     succeed("load -", "ml \"machine learning\"\nno-ml not \"machine learning\"")
@@ -1305,6 +1366,33 @@ test "an old store's pairs aren't caught up again, and its searches keep their m
     expect output("--store slips record", profile("a", "rust,go ‘php’")) == "1\ta\tcomma\n"
     expect run_command("--store slips catch-up comma curly minus").stderr
       == "profiles: 1, candidates: 2, matches: 1, new: 0\n"
+  })
+}
+
+// The output's second column, which is the query in `list` and the search in `preview`.
+fn second_column(text: Str) -> List<Text> {
+  text.lines().filter_map(line => line.split('\t').get(1)).map(field => "{field}")
+}
+
+test "a search that an earlier version saved keeps its text and its meaning when it's renamed"
+    with scenarios {
+  files = each(saved_store[..], saved_spaces[..], saved_slips[..], saved_invisible[..])
+  people = ada
+    + bob
+    + profile("a", "rust -php R&D")
+    + profile("b", "rust,go ‘php’ and")
+    + `{"id":"c","skills":["big data","machine learning","café","","\u1fb4"]}`
+  with_machine(() => {
+    for (name, contents) in files { write_file("standing-store/{name}", contents) }
+    listed = output("list")
+    fitting = second_column(output("preview", people))
+    for line in listed.lines() {
+      id = line.cut('\t').0
+      if not id.starts_with("ballast") { succeed("rename {id} {id}!") }
+    }
+
+    expect second_column(output("list")) == second_column(listed)
+    expect second_column(output("preview", people)) == fitting.map(id => "{id}!")
   })
 }
 

@@ -53,6 +53,16 @@ pub UnknownSearch is Shown {
   fn text(self) -> LogLine { "there's no search with the id {@id}" }
 }
 
+// `unknown` is the id that was to be renamed, if that's wrong too.
+pub data IdInUse { id: Text, unknown: UnknownSearch? }
+
+pub IdInUse is Shown {
+  fn text(self) -> LogLine {
+    in_use: LogLine = "there's already a search with the id {@id}"
+    if @unknown is some(unknown) { "{unknown}, and {in_use}" } else { in_use }
+  }
+}
+
 // Saves each search in place of any that has its id.
 pub fn save(edit store: Store, searches: Map<Id, QueryText>) {
   var segments = store.open(store.manifest.segments), builder = Builder { census: Census(store) }
@@ -72,6 +82,27 @@ pub fn remove(edit store: Store, ids: Set<Id>) {
     if saved_text(edit segments, id) is none { fail UnknownSearch { id } }
     store.manifest.search_count -= 1
     builder.add_removal(id)
+  }
+
+  builder.seal(edit store)
+}
+
+// The text is kept as it is, since an earlier version's may not be accepted or mean the same today.
+pub fn rename(edit store: Store, old_id: Id, new_id: Id) {
+  var segments = store.open(store.manifest.segments), builder = Builder { census: Census(store) }
+  found = saved_text(edit segments, old_id)
+  unknown = UnknownSearch { id: old_id }
+  if saved_text(edit segments, new_id) is not none {
+    fail IdInUse { id: new_id, unknown: if found is none { unknown } else { none } }
+  }
+
+  text = found else fail unknown
+  if old_id < new_id {
+    builder.add_removal(old_id)
+    builder.add_search(new_id, text)
+  } else {
+    builder.add_search(new_id, text)
+    builder.add_removal(old_id)
   }
 
   builder.seal(edit store)
