@@ -500,6 +500,74 @@ test "a rename that's refused names the id, and changes nothing" with scenarios 
   })
 }
 
+// Tries each way of finding the pairs of these people, who are on the board, with this search.
+fn new_pairs(search_id: Str, people: Str) -> Text {
+  if each(false, true) { succeed("merge") }
+  output(each("record", "catch-up --all", "catch-up {search_id}"), people)
+}
+
+test "a renamed search isn't logged again with anyone whom it had under an earlier id"
+    with scenarios {
+  with_store(() => {
+    succeed("load -", each("", ballast()) + "a go")
+    var people = ""
+    for number, (from, to) in [("a", "b"), ("b", "c"), ("c", "a"), ("a", "d")] {
+      people += profile("p{number}", "go")
+      expect output("record", people) == "{number + 1}\tp{number}\t{from}\n"
+      succeed("rename {from} {to}")
+    }
+
+    succeed("rename d e")
+    expect new_pairs("e", people) == ""
+  })
+}
+
+test "a renamed search keeps its pairs when it's edited, or removed and saved again"
+    with scenarios {
+  with_store(() => {
+    succeed("save a go")
+    succeed("record", ada + bob)
+    succeed("rename a b")
+    if each(false, true) {
+      succeed("remove b")
+      succeed("merge")
+    }
+
+    succeed("save b 'go or php'")
+    expect new_pairs("b", ada + bob) == "2\tbob\tb\n"
+  })
+}
+
+test "a search that's saved under a freed id is another search, but no line comes twice"
+    with scenarios {
+  with_store(() => {
+    succeed("save a go")
+    expect output("record", ada) == "1\tada\ta\n"
+    succeed("rename a b")
+    succeed("save a 'go or php'")
+    expect output("record", ada + bob) == "2\tbob\ta\n"
+
+    // Each of the two has yet to hear of the other's person.
+    succeed("save b 'go or php'")
+    succeed("rename a c")
+    expect new_pairs("b c", ada + bob) == "3\tada\tc\n4\tbob\tb\n"
+  })
+}
+
+test "two searches that swap their ids keep their own pairs, and no line comes twice"
+    with scenarios {
+  with_store(() => {
+    succeed("load -", "a go\nb php")
+    expect output("record", ada + bob) == "1\tada\ta\n2\tbob\tb\n"
+    for operands in ["a spare", "b a", "spare b"] { succeed("rename {operands}") }
+    succeed("load -", "a go or php\nb go or php")
+    expect output("catch-up --all") == ""
+
+    succeed("rename a c")
+    expect new_pairs("c", ada + bob) == "3\tada\tc\n"
+  })
+}
+
 test "a no-break space is a space, in a search and in a profile" with scenarios {
   with_store(() => {
     succeed("load -", "ml \"machine learning\"\nno-ml not \"machine learning\"")
@@ -1393,6 +1461,15 @@ test "a search that an earlier version saved keeps its text and its meaning when
 
     expect second_column(output("list")) == second_column(listed)
     expect second_column(output("preview", people)) == fitting.map(id => "{id}!")
+  })
+}
+
+test "an old store's pairs aren't logged again after a rename" with scenarios {
+  with_machine(() => {
+    for (name, contents) in saved_store { write_file("standing-store/{name}", contents) }
+    for id in ["both", "no-php", "paid", "web"] { succeed("rename {id} new-{id}") }
+    expect output("record", ada + bob) == "" and new_pairs("new-paid", ada + bob) == ""
+    expect output("record", profile("eve", "php sql")) == "9\teve\tnew-web\n"
   })
 }
 

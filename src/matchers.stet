@@ -5,6 +5,7 @@ import ./ledgers { Census }
 import ./postings { Postings }
 import ./profiles { Id, Profile }
 import ./queries { Query, fits }
+import ./renames { Histories }
 import ./segments
 import ./stores { Store, TableFile }
 import ./tables { Table }
@@ -16,6 +17,7 @@ pub unique type Matcher {
 
   files: List<TableFile> = [],
   opened: List<Table> = [],
+  pub readonly histories: Histories = Histories(),
 
   // The segments and positions that an old segment lists under another spelling of the term.
   misnamed: Map<Term, List<(Size, Size)>> = Map(),
@@ -48,6 +50,7 @@ pub fn Matcher.follow(edit self, store: Store) {
   }
 
   self = Matcher { files, opened: store.open(files) }
+  @histories = renames.read_all(edit @opened)
   for segment in 0..files.size {
     segments.each_misnamed_list(edit @opened[segment], (term, positions) => {
       @misnamed.get_or_insert(term, []).extend(positions.map(position => (segment, position)))
@@ -59,6 +62,7 @@ pub fn Matcher.follow(edit self, store: Store) {
 fn read_chosen(store: Store, chosen: [Id]) -> Matcher {
   var matcher = Matcher { chosen: chosen.list(), files: store.manifest.segments }
   var opened = store.open(store.manifest.segments), census = Census(store)
+  matcher.histories = renames.read_all(edit opened)
   for id in chosen {
     query = segments.current_query(edit opened, id) else continue
     for term in filing.terms_to_count(query) { census.look_up(term) }

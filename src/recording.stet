@@ -3,6 +3,7 @@ import ./ledgers { Ledger }
 import ./match_log { Mark, Writer }
 import ./matchers { Matcher, Tally }
 import ./profiles { Id, Profile }
+import ./renames { Histories }
 import ./stores { Store }
 
 // The log's new records, and the ledger that has the profiles and will stop the records from being
@@ -39,7 +40,7 @@ pub fn record(
   for profile in batch {
     matches = matcher.find(profile)
     tally.add(matches)
-    is_new = record_profile(edit log, edit ledger, profile, matches.search_ids)
+    is_new = record_profile(edit log, edit ledger, profile, matches.search_ids, matcher.histories)
     if is_new { store.manifest.profile_count += 1 }
     ledger.keep(profile, is_new)
   }
@@ -72,7 +73,7 @@ pub fn catch_up(
     any Ledger.follow(_, followed) returned _ { followed.manifest == (old store).manifest }
   }
 
-  claim before record_profile(_, _, profile, matched) {
+  claim before record_profile(_, _, profile, matched, _) {
     (any Ledger.read_batch(_, _) returned batch { batch.profiles.has(profile) })
       and any Matcher.find(_, asked) returned matches {
         asked == profile and matches.search_ids == matched
@@ -98,7 +99,7 @@ pub fn catch_up(
     matches = matcher.find(profile)
     tally.add(matches)
     if matches.search_ids.is_empty() { continue }
-    _ = record_profile(edit log, edit ledger, profile, matches.search_ids)
+    _ = record_profile(edit log, edit ledger, profile, matches.search_ids, matcher.histories)
   }
 
   store.manifest.log = log.sync()
@@ -109,14 +110,21 @@ pub fn catch_up(
 spec fn was_caught_up(profile: Profile) -> Bool {
   any Matcher.find(_, asked) returned matches {
     asked == profile
-      and (matches.search_ids.is_empty() or any record_profile(_, _, recorded, matched) returned _ {
-        recorded == profile and matched == matches.search_ids
-      })
+      and (matches.search_ids.is_empty()
+        or any record_profile(_, _, recorded, matched, _) returned _ {
+          recorded == profile and matched == matches.search_ids
+        })
   }
 }
 
 // Returns whether the profile had never been seen.
-fn record_profile(edit log: Writer, edit ledger: Ledger, profile: Profile, matched: [Id]) -> Bool {
+fn record_profile(
+  edit log: Writer,
+  edit ledger: Ledger,
+  profile: Profile,
+  matched: [Id],
+  histories: Histories,
+) -> Bool {
   proved require matched.strictly_sorted((a, b) => a < b)
 
   // Before a record is added, all those that the ledger has for the profile have been read, and it
@@ -134,30 +142,34 @@ fn record_profile(edit log: Writer, edit ledger: Ledger, profile: Profile, match
     every id in news { matched.has(id) and not was_read(id) }
   }
 
-  // The ledger is told of the new record, and no match goes unrecorded.
+  // The ledger is told of the new record, and no match goes unrecorded, unless the search had it
+  // under an earlier id.
   claim after Writer.add(_, profile_id, _) returned at {
     Ledger.add_record(id: profile_id, offset: at) called
   }
 
   claim if succeeds {
     every id in matched {
-      was_read(id) or any Writer.add(_, _, news) returned _ { news.has(id) }
+      was_read(id)
+        or was_read_before_rename(id, histories)
+        or any Writer.add(_, _, news) returned _ { news.has(id) }
     }
   }
 
   earlier = ledger.records_of(profile.id)
   if earlier is none { ledger.add_id(profile.id) }
 
-  var recorded = Set<Id>()
+  // No line is logged twice, so each id is in just one of the profile's records.
+  var recorded = Map<Id, Size>()
   offsets = earlier else []
   for done, at in offsets {
     invariant every id: Id { recorded.has(id) == was_read(id) }
     invariant every offset in offsets[..done] { Writer.searches_at(at: offset) returned _ }
 
-    recorded.extend(log.searches_at(at, profile.id))
+    for id in log.searches_at(at, profile.id) { recorded[id] = at }
   }
 
-  news = unrecorded(matched, recorded)
+  news = unrecorded(matched, recorded, histories)
   if not news.is_empty() { ledger.add_record(profile.id, log.add(profile.id, news)) }
   earlier is none
 }
@@ -167,10 +179,21 @@ spec fn was_read(id: Id) -> Bool {
   any Writer.searches_at(_, _, _) returned ids { ids.has(id) }
 }
 
-fn unrecorded(matched: [Id], recorded: Set<Id>) -> List<Id> {
-  // A match is left out if it's already recorded, and only then.
-  claim every id: Id { result.has(id) == (matched.has(id) and not recorded.has(id)) }
+// Whether one of them has an earlier id of this search, from while the search had it.
+spec fn was_read_before_rename(id: Id, histories: Histories) -> Bool {
+  any Writer.searches_at(_, at, _) returned ids {
+    any logged in ids { histories.was_called(id, logged, at) }
+  }
+}
+
+fn unrecorded(matched: [Id], recorded: Map<Id, Size>, histories: Histories) -> List<Id> {
+  // A match is left out if it's already recorded, under this id or an earlier one, and only then.
+  claim every id: Id {
+    result.has(id)
+      == (matched.has(id) and not recorded.has(id) and not histories.had_pair(id, recorded))
+  }
+
   claim if matched.strictly_sorted((a, b) => a < b) { result.strictly_sorted((a, b) => a < b) }
 
-  matched.filter(id => not recorded.has(id))
+  matched.filter(id => not recorded.has(id) and not histories.had_pair(id, recorded))
 }

@@ -2,13 +2,14 @@
 //
 // A segment has a row for each search that was saved or removed, and then a list for each term. A
 // list names searches by their rows' positions. Of the rows for one id, the newest segment's
-// counts.
+// counts. After the lists come the histories of any ids that were in a rename.
 import bytes { Bytes }
 import ./filing
 import ./ledgers { Census }
 import ./postings { Postings }
 import ./profiles { Id }
 import ./queries { Query }
+import ./renames { Histories }
 import ./stores { Store }
 import ./syntax
 import ./tables { Section, Table }
@@ -105,6 +106,7 @@ pub fn rename(edit store: Store, old_id: Id, new_id: Id) {
     builder.add_removal(old_id)
   }
 
+  builder.histories = renames.of_rename(edit segments, old_id, new_id, store.manifest.log.end.at)
   builder.seal(edit store)
 }
 
@@ -133,6 +135,7 @@ pub fn merge(edit store: Store, first: Size) {
   replaced = store.manifest.segments.split_off(first)
   var opened = store.open(replaced), builder = Builder { census: Census(store) }
   builder.add_newest_rows(edit opened, keeps_removals: first > 0)
+  builder.histories = renames.read_all(edit opened)
   builder.seal(edit store)
 }
 
@@ -206,6 +209,7 @@ unique type Builder {
   census: Census,
   writer: tables.Writer = tables.Writer(),
   postings: Postings = Postings {},
+  histories: Histories = Histories(),
   row_count: Size = 0,
 }
 
@@ -280,12 +284,13 @@ fn Builder.add_row(edit self, id: Str, row: Row) {
 
 // Adds the segment to the store as its newest, unless it's empty.
 fn Builder.seal(edit self, edit store: Store) {
-  if @row_count == 0 { return }
+  if @row_count == 0 and @histories.is_empty() { return }
 
   for term in @postings.lists.keys().sorted_by(each => each.key()) {
     @writer.add(list_prefix + term.key(), Listed { positions: @postings.lists[term] })
   }
 
+  @histories.write(edit @writer)
   @writer.add(version_key, Listed { positions: [] })
   @census.look_up(:everyone)
   file = store.seal(:segment, edit @writer, profile_count: @census.counts.of(:everyone))

@@ -1,0 +1,77 @@
+// The ids that renamed searches have had. The log names a search as it was called then, so these
+// tell which of its lines are that search's.
+//
+// A segment has a row for both ids of each rename. Of the rows for one id, the newest segment's
+// counts. It outlasts a removal, since a search that's saved again keeps its pairs.
+import bytes { Bytes }
+import ./profiles { Id }
+import ./tables { Table }
+
+// This sorts after a segment's lists, and before its version.
+const row_prefix = "u:"
+
+// A search had this id while the log grew from one size to the other. Before and after that, the id
+// may have been another's.
+data FormerId { id: Id, since: Size, until: Size }
+
+// `since` is the log's size when a rename last gave this id to a search, or freed it.
+data History { since: Size = 0, former_ids: List<FormerId> = [] }
+History is Bytes { is_saved = true }
+
+pub type Histories { by_id: Map<Id, History> = Map() }
+
+// Whether the search that's now `id` was called `then` when the log had this size, and has been
+// renamed since.
+pub spec fn Histories.was_called(self, id: Id, then: Id, log_size: Int) -> Bool {
+  @by_id.get(id) is some(history) and any former in history.former_ids {
+    former.id == then and former.since <= log_size < former.until
+  }
+}
+
+pub fn Histories.new() -> Histories { Histories {} }
+
+// Returns the two rows that a rename adds.
+pub fn of_rename(edit segments: [Table], old_id: Id, new_id: Id, log_size: Size) -> Histories {
+  moved = look_up(edit segments, old_id).renamed(old_id, log_size)
+  Histories { by_id: Map.of_pairs([(old_id, History { since: log_size }), (new_id, moved)]) }
+}
+
+fn look_up(edit segments: [Table], id: Id) -> History {
+  for edit segment in reverse segments {
+    if segment.get<History>(row_prefix + id) is some(history) { return history }
+  }
+
+  History {}
+}
+
+fn History.renamed(self, old_id: Id, log_size: Size) -> History {
+  // An id isn't worth keeping if nothing was logged while the search had it.
+  if @since == log_size { return self }
+
+  last = FormerId { id: old_id, since: @since, until: log_size }
+  History { since: log_size, former_ids: @former_ids + [last] }
+}
+
+pub fn read_all(edit segments: [Table]) -> Histories {
+  var by_id = Map<Id, History>()
+  tables.each_merged<History>(edit segments, row_prefix, (id, rows) => {
+    by_id[Id(id)] = rows[rows.size - 1]
+  })
+
+  Histories { by_id }
+}
+
+pub fn Histories.is_empty(self) -> Bool { @by_id.is_empty() }
+
+pub fn Histories.write(self, edit writer: tables.Writer) {
+  for id in @by_id.keys().sorted() { writer.add(row_prefix + id, @by_id[id]) }
+}
+
+// Whether a profile was logged with this search before a rename. `logged` has each search id in the
+// profile's records, and where that record is in the log.
+pub fn Histories.had_pair(self, id: Id, logged: Map<Id, Size>) -> Bool {
+  history = @by_id.get(id) else return false
+  history.former_ids.any(
+    former => logged.get(former.id) is some(at) and former.since <= at < former.until
+  )
+}
