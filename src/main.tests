@@ -821,6 +821,10 @@ fn take_step(edit model: Model, step: Step) {
       expected = if model.searches.swap_remove(id) is none { 1 } else { 0 }
       expect run_command("remove {id.name}").exit_code == expected
     }
+    :rename(old_id, new_id) => {
+      expected = if model.rename(old_id, new_id) { 0 } else { 1 }
+      expect run_command("rename {old_id.name} {new_id.name}").exit_code == expected
+    }
     :record(people) => {
       before = model.pairs.size
       for (id, person) in people { model.record(id, person) }
@@ -906,6 +910,14 @@ test "the store agrees with the model over a long run" with scenarios {
   set_time_limit(120s)
   var rng = random.new(each(0..4))
   steps = List.filled_by(40, _ => model.draw_step(edit rng))
+  run_with_model(steps, has_ballast: each(false, true), visitor: samples.draw_person(edit rng))
+}
+
+// Few of those runs rename a search that has pairs, and then use its id again.
+test "the store agrees with the model while a few ids are passed around" with scenarios {
+  set_time_limit(120s)
+  var rng = random.new(each(0..8))
+  steps = List.filled_by(120, _ => model.draw_renaming_step(edit rng))
   run_with_model(steps, has_ballast: each(false, true), visitor: samples.draw_person(edit rng))
 }
 

@@ -8,6 +8,7 @@ pub type ProfileId = ann | bo | cy | dee | eli
 pub type Step =
   | save(SearchId, Wish)
   | remove(SearchId)
+  | rename(SearchId, SearchId)
   | record(List<(ProfileId, Person)>)
   | find(Wish)
   | catch_up(List<SearchId>)  // With no ids, it's for all of them.
@@ -16,7 +17,7 @@ pub type Step =
   | power_cut
 
 pub fn draw_step(edit rng: Rng) -> Step {
-  match rng.below(19) {
+  match rng.below(22) {
     0..=4 => :save(pick(edit rng, SearchId.all), draw_wish(edit rng, depth: rng.between(1, 3)))
     5..=8 => :record([(pick(edit rng, ProfileId.all), draw_person(edit rng))])
     9 => :remove(pick(edit rng, SearchId.all))
@@ -24,7 +25,21 @@ pub fn draw_step(edit rng: Rng) -> Step {
     11..=12 => :find(draw_wish(edit rng, depth: rng.between(0, 2)))
     13..=14 => :withdraw(pick(edit rng, ProfileId.all), [])
     15..=17 => :catch_up(List.filled_by(rng.below(3), _ => pick(edit rng, SearchId.all)))
+    18..=20 => :rename(pick(edit rng, SearchId.all), pick(edit rng, SearchId.all))
     else => :power_cut
+  }
+}
+
+// Searches are caught up one at a time, so that they've heard of different people.
+pub fn draw_renaming_step(edit rng: Rng) -> Step {
+  id = pick(edit rng, SearchId.all)
+  match rng.below(20) {
+    0..=2 => :save(id, draw_wish(edit rng, depth: 1))
+    3..=11 => :rename(id, pick(edit rng, SearchId.all))
+    12..=13 => :record([(pick(edit rng, ProfileId.all), draw_person(edit rng))])
+    14..=17 => :catch_up([id])
+    18 => :remove(id)
+    else => :merge
   }
 }
 
@@ -34,6 +49,9 @@ pub data Search { wish: Wish, filed_under: List<Text>, segment: Text? }
 pub data Model {
   searches: Map<SearchId, Search> = Map(),
   pairs: List<(Text, SearchId)> = [],
+
+  // Whom the search that has or last had each id has heard of, under any of its ids.
+  heard_of: Map<SearchId, Set<Text>> = Map(),
   seen: Set<ProfileId> = Set(),
   board: Map<ProfileId, Person> = Map(),
   bystanders: List<Person> = [],  // They're on the board too, and no step changes them.
@@ -55,6 +73,16 @@ pub fn Model.save(edit self, id: SearchId, wish: Wish) {
   @searches[id] = Search { wish, filed_under: [], segment: none }
 }
 
+// Returns false if it's refused.
+pub fn Model.rename(edit self, old_id: SearchId, new_id: SearchId) -> Bool {
+  if @searches.has(new_id) { return false }
+
+  search = @searches.swap_remove(old_id) else return false
+  @searches[new_id] = Search { ..search, segment: none }
+  @heard_of[new_id] = @heard_of.swap_remove(old_id) else Set()
+  true
+}
+
 // The model doesn't decide when segments merge, so it's told which ones the store has now. A search
 // whose segment isn't among them has just been written to the newest, by the newest counts.
 pub fn Model.follow(edit self, segments: [Text]) {
@@ -74,10 +102,18 @@ pub fn Model.candidate_count(self, person: Person) -> Int {
   @searches.count((_, search) => search.filed_under.any(term => person.has_term(term)))
 }
 
+fn Model.add_pair(edit self, profile: Text, search: SearchId) {
+  edit heard_of = @heard_of.get_or_insert(search, Set())
+  if heard_of.has(profile) or @pairs.has((profile, search)) { return }
+
+  _ = heard_of.add(profile)
+  @pairs.push((profile, search))
+}
+
 pub fn Model.record(edit self, id: ProfileId, person: Person) {
   _ = @seen.add(id)
   @board[id] = person
-  for search in @matches(person) { @pairs.push_unique((id.name, search)) }
+  for search in @matches(person) { @add_pair(id.name, search) }
 }
 
 // Returns false if it's refused.
@@ -95,7 +131,7 @@ pub fn Model.find(self, wish: Wish) -> Text {
 pub fn Model.catch_up(edit self, chosen: [SearchId]) {
   for (id, person) in @everyone() {
     for search in @matches(person) {
-      if chosen.has(search) { @pairs.push_unique((id, search)) }
+      if chosen.has(search) { @add_pair(id, search) }
     }
   }
 }
