@@ -568,6 +568,21 @@ test "two searches that swap their ids keep their own pairs, and no line comes t
   })
 }
 
+test "whatever fails, a search has just one of its two ids, and keeps its pairs" with scenarios {
+  with_store(() => {
+    succeed("load -", each("", ballast()) + "a go")
+    succeed("record", ada)
+    exit_code = simulate(() => run_command("rename a b").exit_code)
+    power_loss()
+    fitting = output("preview", ada)
+    expect fitting == "ada\tb\n" or (fitting == "ada\ta\n" and exit_code != 0)
+    expect output("record", ada) == ""
+
+    expect run_command("rename a b").exit_code == Int(fitting == "ada\tb\n")
+    expect output("record", ada + profile("eve", "go")) == "2\teve\tb\n"
+  })
+}
+
 test "a no-break space is a space, in a search and in a profile" with scenarios {
   with_store(() => {
     succeed("load -", "ml \"machine learning\"\nno-ml not \"machine learning\"")
@@ -941,6 +956,7 @@ test "after any failure, sending the profiles again records each pair just once"
 table Concurrent | arguments: Str {
   save           | "save web go"
   remove         | "remove paid"
+  rename         | "rename no-php any"
   record         | "record profiles"
   merge          | "merge"
   preview        | "preview profiles"
@@ -968,6 +984,30 @@ test "two commands at once act as if one ran after the other" (
       "status",
       find_everyone,
     ])
+  })
+}
+
+test "a rename and a change to either of its ids act as if one ran after the other" with scenarios {
+  other = each("rename a d", "rename b c", "rename c a", "save a zig", "save c zig", "remove a")
+  with_store(() => {
+    succeed("load -", "a go\nb sql")
+    check_concurrent("rename a c", other, reads: ["list", "status"])
+  })
+}
+
+test "however renames, record and catch-up take turns, a search hears of each person once"
+    with scenarios {
+  with_store(() => {
+    succeed("record", ada)
+    succeed("save a go")
+    people = ada + profile("eve", "go")
+    jobs = [["rename a b", "rename b c"], ["record", "record"], ["catch-up --all", "merge"]]
+    _ = simulate(only: [], () => tasks.map(jobs, job => {
+      for command in job { succeed(command, people) }
+    }))
+
+    expect second_column(output("log")) == ["ada", "eve"] and output("record", people) == ""
+    expect output("list") == "c\tgo\tskill:go\n"
   })
 }
 
@@ -1109,6 +1149,28 @@ test "a long catch-up lets another command in, and its next batch sees the chang
   })
 }
 
+test "a long catch-up passes over an id that's renamed, and --all goes on with the new one"
+    with scenarios {
+  set_time_limit(120s)
+  (operands, last_pairs) = each(("web work", "work"), ("--all", "work www"))
+  with_store(() => {
+    record_large_profiles(["a", "b", "c", "d", "e", "f"])
+    succeed("load -", "web go\nwork not php")
+    set_disk_fault(:slow(1s))
+    catching_up = start_command("catch-up {operands}")
+    expect becomes_true(5m, () => catching_up.stdout() != "")
+
+    succeed("rename web www")
+    expect catching_up.wait_for_exit(30m) == 0
+    expect output("log").lines().filter_map(line => line.cut_text("\tf\t").1).join(" ")
+      == last_pairs
+
+    // Finishing it gives everyone both searches, once.
+    succeed("catch-up www")
+    expect second_column(output("log")).sorted().join("") == "aabbccddeeff"
+  })
+}
+
 test "after any failure, catching up again logs the rest" with scenarios {
   set_time_limit(120s)
   with_store(() => {
@@ -1156,6 +1218,20 @@ test "a run that stays open follows a change that leaves the oldest segment alon
     expect process.wait_for_exit(1s) == 0
     expect process.stdout() == "1\tada\told\n2\tdee\tnew\n"
     expect process.stderr() == "profiles: 2, candidates: 2, matches: 2, new: 2\n"
+  })
+}
+
+test "a run that stays open follows a rename, and repeats no pair" with scenarios {
+  with_store(() => {
+    succeed("load -", each("", ballast()) + "old go")
+    process = start_command("record")
+    process.type_text(ada)
+    expect becomes_true(1s, () => process.stdout() == "1\tada\told\n")
+
+    succeed("rename old new")
+    process.type_text(ada + profile("dee", "go"))
+    process.close_input()
+    expect process.wait_for_exit(1s) == 0 and process.stdout() == "1\tada\told\n2\tdee\tnew\n"
   })
 }
 
@@ -1207,6 +1283,7 @@ table Reading | file: Str        | arguments: Str {
   list        | "segment-000001" | "list"
   preview     | "segment-000001" | "preview profiles"
   merge       | "segment-000001" | "merge"
+  rename      | "segment-000001" | "rename a c"
   count       | "ledger-000002"  | "save new go"
   recall      | "ledger-000002"  | "record profiles"
   find        | "ledger-000002"  | "find go"

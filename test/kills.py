@@ -66,6 +66,10 @@ def check_log(expected, printed):
     assert set(printed) <= set(log), "a match was printed and then lost"
 
 
+def saved_queries():
+    return dict(line.split("\t")[:2] for line in run("list").splitlines())
+
+
 def write_lines(name, lines):
     with open(name, "w") as file:
         file.writelines(line + "\n" for line in lines)
@@ -111,3 +115,22 @@ check_log(expected | pairs_of(late_lines, board.values()), printed)
 for line in late_lines[:20] + ["all go or not go"]:
     found = sorted(person for person, _ in pairs_of([line], board.values()))
     assert run("find", line.split(" ", 1)[1]).split() == found, "the board is wrong"
+
+# Renames are killed beside merges. Each search is left with one id, and hears of nobody again.
+log = run("log")
+queries = saved_queries()
+for attempt, name in enumerate(sorted({line.split()[2] for line in log.splitlines()})[:40]):
+    runs = [subprocess.Popen([PROGRAM, "rename", name, "new-" + name]),
+            subprocess.Popen([PROGRAM, "merge"])]
+    time.sleep(random.uniform(0, 0.001 * attempt))
+    for process in runs:
+        process.kill()
+    codes = [process.wait() for process in runs]
+    assert set(codes) <= {0, -9}
+    if codes[0] != 0 and saved_queries() == queries:
+        run("rename", name, "new-" + name)
+    queries["new-" + name] = queries.pop(name)
+    assert saved_queries() == queries, "the searches are wrong after a rename"
+
+assert run("catch-up", "--all") + run("record", "again") == "", "a renamed search repeated a pair"
+assert run("log") == log, "a rename changed the log"

@@ -1,5 +1,6 @@
 #!/bin/sh
 # Loads a million searches into a store that has a million, a third of them in one long list.
+# Then it renames some.
 set -eu
 
 searches() {
@@ -13,4 +14,7 @@ searches a | "$PROGRAM" load -
 
 # This takes a few seconds, unless each new id is slow to look up.
 searches b | timeout 50 "$PROGRAM" load -
+
+# These take about a second, and would take minutes if each read all the searches.
+timeout 20 sh -euc 'for n in $(seq 50); do "$PROGRAM" rename "a-$n" "c-$n"; done'
 "$PROGRAM" status | grep -qx 'searches: 2000000'
