@@ -142,6 +142,19 @@ fn record_profile(
     every id in news { matched.has(id) and not was_read(id) }
   }
 
+  // Nor does it repeat a search whose earlier id was read only from the time when it had that id.
+  claim before Writer.add(_, _, news) {
+    every id in news {
+      every then: Id {
+        if was_read(then) {
+          any Writer.searches_at(_, at, _) returned ids {
+            ids.has(then) and not histories.was_called(id, then, at)
+          }
+        }
+      }
+    }
+  }
+
   // The ledger is told of the new record, and no match goes unrecorded, unless the search had it
   // under an earlier id.
   claim after Writer.add(_, profile_id, _) returned at {
@@ -164,14 +177,26 @@ fn record_profile(
   offsets = earlier else []
   for done, at in offsets {
     invariant every id: Id { recorded.has(id) == was_read(id) }
+    invariant every id, offset in recorded {
+      any Writer.searches_at(_, read_at, _) returned ids { read_at == offset and ids.has(id) }
+    }
+
     invariant every offset in offsets[..done] { Writer.searches_at(at: offset) returned _ }
 
-    for id in log.searches_at(at, profile.id) { recorded[id] = at }
+    note_record(edit recorded, log.searches_at(at, profile.id), at)
   }
 
   news = unrecorded(matched, recorded, histories)
   if not news.is_empty() { ledger.add_record(profile.id, log.add(profile.id, news)) }
   earlier is none
+}
+
+fn note_record(edit recorded: Map<Id, Size>, ids: [Id], at: Size) {
+  claim every id: Id {
+    recorded.get(id) == (if ids.has(id) { at } else { (old recorded).get(id) })
+  }
+
+  for id in ids { recorded[id] = at }
 }
 
 // Whether this search was in one of the records that have been read.

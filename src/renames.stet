@@ -23,9 +23,11 @@ pub type Histories { by_id: Map<Id, History> = Map() }
 // Whether the search that's now `id` was called `then` when the log had this size, and has been
 // renamed since.
 pub spec fn Histories.was_called(self, id: Id, then: Id, log_size: Int) -> Bool {
-  @by_id.get(id) is some(history) and any former in history.former_ids {
-    former.id == then and former.since <= log_size < former.until
-  }
+  @by_id.get(id) is some(history) and history.covers(then, log_size)
+}
+
+spec fn History.covers(self, id: Id, log_size: Int) -> Bool {
+  any former in @former_ids { former.id == id and former.since <= log_size < former.until }
 }
 
 pub fn Histories.new() -> Histories { Histories {} }
@@ -45,6 +47,14 @@ fn look_up(edit segments: [Table], id: Id) -> History {
 }
 
 fn History.renamed(self, old_id: Id, log_size: Size) -> History {
+  // The search keeps all the lines that were its own, and gains just those of its time as `old_id`.
+  claim result.since == log_size
+  claim every id: Id {
+    every at: Int {
+      result.covers(id, at) == (@covers(id, at) or (id == old_id and @since <= at < log_size))
+    }
+  }
+
   // An id isn't worth keeping if nothing was logged while the search had it.
   if @since == log_size { return self }
 
@@ -70,6 +80,8 @@ pub fn Histories.write(self, edit writer: tables.Writer) {
 // Whether a profile was logged with this search before a rename. `logged` has each search id in the
 // profile's records, and where that record is in the log.
 pub fn Histories.had_pair(self, id: Id, logged: Map<Id, Size>) -> Bool {
+  claim result == any then, at in logged { @was_called(id, then, at) }
+
   history = @by_id.get(id) else return false
   history.former_ids.any(
     former => logged.get(former.id) is some(at) and former.since <= at < former.until

@@ -90,6 +90,33 @@ pub fn remove(edit store: Store, ids: Set<Id>) {
 
 // The text is kept as it is, since an earlier version's may not be accepted or mean the same today.
 pub fn rename(edit store: Store, old_id: Id, new_id: Id) {
+  // One segment gets both rows, and the query is the old id's. No other search is touched.
+  claim before Builder.seal(_, _) {
+    Builder.add_removal returned _ and Builder.add_search returned _
+  }
+
+  claim before Builder.add_removal(_, id) { id == old_id }
+  claim before Builder.add_search(_, id, text) {
+    id == new_id
+      and any saved_text(_, asked) returned some(saved) { asked == old_id and saved == text }
+  }
+
+  claim Builder.seal.calls.size <= 1
+  claim if succeeds { Builder.seal returned _ }
+
+  // It never takes a saved search's place.
+  claim before Builder.seal(_, _) {
+    any saved_text(_, asked) returned none { asked == new_id }
+  }
+
+  // That segment has the history too, as of the log's end.
+  claim before Builder.seal(builder, _) {
+    any renames.of_rename(_, from, to, log_size) returned histories {
+      (from, to, log_size) == (old_id, new_id, (old store).manifest.log.end.at)
+        and identical(builder.histories, histories)
+    }
+  }
+
   var segments = store.open(store.manifest.segments), builder = Builder { census: Census(store) }
   found = saved_text(edit segments, old_id)
   unknown = UnknownSearch { id: old_id }
@@ -131,6 +158,11 @@ pub fn merge(edit store: Store, first: Size) {
   // Their rows are passed on, and then sealed.
   claim before Builder.seal(_, _) { Builder.add_newest_rows returned _ }
   claim if succeeds { Builder.seal returned _ }
+
+  // So are their histories.
+  claim before Builder.seal(builder, _) {
+    any renames.read_all(_) returned histories { identical(builder.histories, histories) }
+  }
 
   replaced = store.manifest.segments.split_off(first)
   var opened = store.open(replaced), builder = Builder { census: Census(store) }
