@@ -40,6 +40,7 @@ The store is the folder standing-store, or the one that `--store DIR` names.
 | `save ID QUERY` | Saves a search, or replaces the one with that id |
 | `load FILE` | Saves a line of `ID QUERY` for each search, all or none. `-` is standard input |
 | `remove ID...` | Removes searches, all or none |
+| `rename OLD NEW` | Gives a search an id that isn't saved. It keeps its query and its pairs |
 | `list` | Prints each search, and the terms that it's filed under |
 | `record [FILE]` | Matches profiles, one JSON object to a line, logs and prints the new pairs, and puts each profile on the board |
 | `preview [FILE]` | Prints every search that each profile fits, and records nothing |
@@ -86,8 +87,19 @@ With a million made-up profiles, the ledgers took 110 MB. Recording or withdrawi
 and so did `save`. `find` took 1 s, and `catch-up` 6 s for a search that 4,000 fit and 16 s for one that
 most do. `merge` took 1 to 2 s, and so does the rare change that sets off a merge of all the ledgers.
 
+## Renaming
+After `rename OLD NEW`, new matches have NEW, and the log's lines with OLD stay as they are. It's still
+the same search, so nobody who was logged with it under an earlier id is logged for it again.
+
+OLD is then free for another search. The log never has the same profile and search id twice, so while
+a search has an id that another once had, it doesn't hear of those who were logged with that id.
+
+A rename takes about as long as a `save`. Don't go back to an earlier version afterward: it doesn't know
+the search's earlier ids, so it would log those people again, and its merges would drop the ids.
+
 ## The files
-- **segment-N** has searches, and their lists by term. It never changes once it's sealed.
+- **segment-N** has searches, their lists by term, and the earlier ids of those that were renamed. It
+  never changes once it's sealed.
 - **ledger-N** is sealed too. It has the board, the terms' counts, and where each profile is in the log.
 - **matches** is the log, which only grows. Each batch ends with a random stamp.
 - **manifest** names the live segments and ledgers, and has the log's end and last stamp. Replacing
@@ -141,11 +153,22 @@ Only tested: ties, finding the old profile, and saving the counts and opening th
 **Never twice.** Proved:
 - A profile's matches have no id twice, and nor does any record that's added to the log.
 - Before a record is added, each ledger is asked for the profile's earlier records, and all that
-  they name are read. The new one has just the matches that weren't in those.
+  they name are read. The new one has just the matches that weren't in those, either by their own id
+  or by one that the search had then. That takes it that no two of those records share an id.
 - The ledger is told of the new record, and passes all that it's told of to the table that it seals.
 
 Only tested: that tables and the log give back what was put in them, and so that no pair is recorded
 twice or lost from one run to the next.
+
+**Renaming.** Proved:
+- A rename seals one segment, only after it has looked up the new id and found no search. It has asked
+  to remove the old id, and to save the text that it found there as the new one, and for no other search.
+- In memory, a search's history keeps all its earlier ids, and gains the old one for just the stretch
+  of the log in which the search had it.
+
+Only tested: looking up the two ids, writing the histories and reading them back, also through merges,
+and noticing a rename during a run. So it's only tested that a renamed search fits the same people and
+repeats no pair, and that it has just one id after a crash or beside another command.
 
 **The board.** Proved:
 - A batch of `record` hands each of its profiles to the ledger before that's sealed, and no other
@@ -193,7 +216,7 @@ store's records would pass for sound if they were spliced into the log, lined up
 - Generated and long seeded runs are compared with a plain model: the matches, the log, the totals,
   the board, what each search is filed under, and the number of candidates.
 - Simulations kill the program, cut the power and fail the disk at its file operations, and run
-  commands side by side, which includes withdrawals and edits during a long catch-up.
+  commands side by side, which includes withdrawals, edits and renames during a long catch-up.
 - Each byte of a small store is changed in turn, and stores from earlier versions are read.
 - Every kind of space, punctuation and ignored character is tried in searches and skills.
 - A copy's log is put in a store's place from each byte on, during a batch and during a read. Two
