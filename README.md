@@ -126,7 +126,8 @@ which took 70 ms for a million of them.
 
 ## What's proved, and what's tested
 The proofs are about one step at a time, in memory or in the calls that it makes. None covers what a
-file holds, a crash, or two commands at once. So each rule is proved in parts, and tested as a whole.
+file holds, a crash, or two commands at once. That a command takes the right steps, with the right
+values, is only tested unless it's listed as proved. So each rule is proved in parts, and tested as a whole.
 
 **Matching.** Proved, for every query, profile and set of counts:
 - A profile that fits a search has one of the terms that the search is filed under, even if the
@@ -140,9 +141,10 @@ characters and older searches. Also writing the lists to segments and reading th
 over a row that a newer segment has replaced, and noticing new segments during a run.
 
 **Filing under the rarest.** Proved:
-- The chosen terms are together no more common than any skill, `or` group or narrow salary range
-  that the search requires with `and`. An `or` counts as the rarest choices of its parts, added up,
-  at the top of a query too. A skill that all its parts share isn't compared (see NOTES.md).
+- The chosen terms are together no more common than any skill, `or` group or salary range that the
+  search requires with `and`. A range only counts if it touches at most 8 bands of 10,000.
+- An `or` counts as the rarest choice for each of its parts, added up. So `a and b or a and c` may be
+  filed under `b` and `c`, though `a` is rarer than the two together.
 - Every term that the choice depends on has been looked up, even under a `not`. A lookup asks each
   ledger that it was given, and adds up their answers.
 - Changing a profile in memory takes one from the count of each term that the old one had, adds one
@@ -151,28 +153,31 @@ over a row that a newer segment has replaced, and noticing new segments during a
 Only tested: ties, finding the old profile, and saving the counts and opening the right ledgers.
 
 **Never twice.** Proved:
-- A profile's matches have no id twice, and nor does any record that's added to the log.
-- Before a record is added, each ledger is asked for the profile's earlier records, and all that
-  they name are read. The new one has just the matches that weren't in those, either by their own id
-  or by one that the search had then. That takes it that no two of those records share an id.
-- The ledger is told of the new record, and passes all that it's told of to the table that it seals.
+- No *record*, which is the log's entry for one profile's new matches, has a search id twice.
+- Before a record is added, each ledger is asked for the profile's earlier ones, and all are read. The
+  new record has just the matches that aren't in them under the same id, or under an earlier id in
+  the search's history. The check for earlier ids assumes that the log has no repeat already.
+- The ledger is told of the new record. When it's sealed, each record that it then has is passed to
+  its table.
 
-Only tested: that tables and the log give back what was put in them, and so that no pair is recorded
-twice or lost from one run to the next.
+Only tested: that `record` hands every match to this check, that `record` and `catch-up` give it the
+searches' histories, and that the ledger forgets no record before it's sealed. Also that tables and the
+log give back what was put in them. So it's only tested that no pair is ever recorded twice or lost.
 
 **Renaming.** Proved:
-- A rename seals one segment, only after it has looked up the new id and found no search. It has asked
-  to remove the old id, and to save the text that it found there as the new one, and for no other search.
-- In memory, a search's history keeps all its earlier ids, and gains the old one for just the stretch
-  of the log in which the search had it.
+- A rename goes ahead only if it has looked up the new id and found no search. It asks for just two
+  things, in one segment: to remove the old id, and to save the same query under the new one.
+- A search's *history* says which ids it had, and for which stretches of the log. Adding the old id to
+  a history in memory keeps the stretches that were there, and adds only the latest.
 
-Only tested: looking up the two ids, writing the histories and reading them back, also through merges,
-and noticing a rename during a run. So it's only tested that a renamed search fits the same people and
-repeats no pair, and that it has just one id after a crash or beside another command.
+Only tested: looking up the two ids, moving the history to the new id, and giving the old id a fresh
+one. Also writing all that and reading it back, even after merges, and noticing a rename during a run.
+So it's only tested that a renamed search fits the same people and repeats no pair, and that it has
+just one id after a crash or beside another command.
 
 **The board.** Proved:
-- A batch of `record` hands each of its profiles to the ledger before that's sealed, and no other
-  command puts a profile on the board. Each change that the ledger then has is passed to its table.
+- A batch of `record` hands each of its profiles to the ledger before that's sealed. Each change that
+  the ledger then has is passed to its table.
 - `withdraw` seals nothing until it has found each of its ids on the board and asked for its removal,
   and it asks for no other's.
 - A batch of `catch-up` only records for profiles that it has just read from the board, and only what
@@ -181,7 +186,8 @@ repeats no pair, and that it has just one id after a crash or beside another com
 Only tested: that reading the board, by id, whole or in batches, gives each person's latest profile
 and nobody who has withdrawn. So what `find` prints is only tested, and so is that a catch-up covers
 the whole board and stops logging for someone who withdraws. Also following the searches that it was
-given, that an unchanged profile adds nothing, and the number in `status`.
+given, that no command but `record` puts a profile on the board, that an unchanged profile adds
+nothing, and the number in `status`.
 
 **Merges.** Proved, if the old tables are sorted and each read gives what the table holds:
 - A merge of ledgers passes every record of every profile to the new table, and each term's total if
@@ -191,22 +197,25 @@ given, that an unchanged profile adds nothing, and the number in `status`.
   keeps the removals unless it takes in the oldest segment.
 
 Only tested: writing the new table and putting it in the old ones' place, when to merge, and that no
-file is left with what a withdrawn or replaced profile said.
+file is left with what a withdrawn or replaced profile said. One can be left if a backup has been
+copied over the store's folder (see REVIEWS.md).
 
 **Commits, damage and the log.** Proved:
 - A change asks for the exclusive lock before it reads the manifest, and clears away unused files
   only after any new manifest has been saved. Apart from `init`, nothing else calls for that save.
 - A table is cleared away only if the manifest doesn't have it, and its name is one that the store
-  could have given by now.
+  could have given by now, or would give to one of its next ten tables.
 - A batch calls for the log's sync after its last record, and before it returns to be committed.
-- Before a batch cuts the log or adds to it, the file is locked, and the manifest's stamp is found at
-  its end. A reader hands on a group of records only if it finds that stamp after reading them.
-- A value is returned from a file only if its bytes have the expected checksum.
+- Before a batch cuts the log or adds to it, the file is locked, and the manifest's stamp is found
+  where the log should end. A reader hands on a group of records only if it finds that stamp after
+  reading them. Neither protects a store that has no stamp yet.
+- The function that reads a value from a file returns it only if it has the expected checksum.
 - `log` starts at a point numbered no later than `--after`, and asks for all up to the manifest's end.
 
 Only tested: that the locks are held for long enough, that waiting commands get their turn, that
-what's acknowledged survives, that leftovers do get cleared away, that damage is reported, that
-another copy's log never has the stamp, and what `log` prints.
+what's acknowledged survives, and that leftovers do get cleared away. Also that every value is read
+through that function, that damage is reported, that another copy's log never has the stamp, and what
+`log` prints.
 
 **Checked at run time:** checksums, that a table's keys are written in order, and that a record has
 the expected profile or number. Damage is noticed only when its part of a file is read. Another
