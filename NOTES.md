@@ -1,11 +1,7 @@
 # Notes
 
 ## Open questions
-- May the log have the same profile and search id twice, if the id was two different searches'? Say
-  that Ada was logged with `acme-web`, and after a rename another search has that id, by `save` or by
-  `rename`. For now she isn't logged for that search while it has the id, as after `remove` and `save`,
-  since a reader of the log would see a repeat (rule 3). So this is an exception to rule 12: a search
-  that takes a used id doesn't hear of those who were logged with it. `find` still shows them.
+None.
 
 ## Rules that must always hold
 1. A profile matches exactly the searches that testing each one would find, including searches made
@@ -24,16 +20,20 @@
 9. The board has just the latest accepted profile of each person who hasn't since been withdrawn,
    through crashes and merges. `find` and `catch-up` give exactly what testing each of those would.
 10. Once `withdraw` has succeeded, no new match is logged for that person until they're sent again,
-    even by a catch-up that's under way.
+    even by a catch-up that's under way. A profile is *sent* when `record` gets to its line.
 11. Once `merge` has succeeded, the files hold only the id and the pairs of a profile that was
     withdrawn or replaced before it. The counts that earlier versions made are the one exception.
 12. A rename changes only what a search is called. It's still the same search, and fits the same people.
+    The one exception: a search that takes a used id isn't logged, while it has that id, with those who
+    were logged under it.
 13. Whatever crashes or runs at the same time, a search that's being renamed is saved under just one of
     its two ids, and under the new one once `rename` has succeeded.
 
 ## Other rules that a user would notice
 - An id is one word with no control characters, and its case counts. Skills and keywords ignore case,
   and skills also ignore extra spaces. A query can't name a skill that has a double quote in it.
+- Case follows Unicode's default rule, whatever the language. Invisible characters other than the six count.
+- A range without `salary` is a skill.
 - Outside quotes, a digit is a decimal one, so `²` needs quotes. A refusal gives the column where the
   skill starts. A search that was saved without the quotes that it now needs keeps its meaning.
 - Any kind of space, such as a no-break one, counts as a plain space, and a search is saved with plain
@@ -86,6 +86,7 @@
 - Ledgers merge by themselves, so a rare `record` or `withdraw` is slow.
 - `merge` exits with 3 if it can't remove a file that it has replaced. Other changes only warn.
 - After exit code 3, the change or the last batch may or may not have been made. Repeating it is safe.
+- `load` has no comments, and a line's first word is always its id.
 - `load` refuses a file that has an id twice, and `remove` refuses an id that isn't saved.
 - If the old id isn't saved and the new one is, as when a rename is repeated, `rename` names both.
 - `load` ignores byte-order marks at the start of any line. One that's anywhere else in an id stays.

@@ -53,7 +53,8 @@ The store is the folder standing-store, or the one that `--store DIR` names.
 | `invent searches\|profiles COUNT [--seed N]` | Prints made-up input |
 
 A query joins skills with `not`, `and` and `or`, which bind in that order, and parentheses. A range
-is `salary 90000..140000`, `salary 90000..` or `salary ..140000`, and includes its ends.
+is `salary 90000..140000`, `salary 90000..` or `salary ..140000`, and includes its ends. Without the
+word `salary` it's a skill, so `rust and 90000..140000` is accepted, and looks at nobody's pay.
 
 Outside double quotes, a skill begins with a letter, a digit or a dot. It holds only letters, digits
 and combining marks, of any script, and `+ # . / _ -`. So `c++`, `c#`, `.net`, `ci/cd` and `日本語` need
@@ -61,7 +62,13 @@ no quotes. Any other skill is refused without them, such as `"r&d"`, `"machine l
 keyword. That catches slips like `-php` and `rust,go`, but not all: `rust/go` is one skill.
 
 Skills ignore the invisible characters U+00AD, U+200B, U+200E, U+200F, U+2060 and U+FEFF, in profiles
-and in searches. A new query has them dropped before it's read, and is saved without them.
+and in searches. A new query has them dropped before it's read, and is saved without them. Any other
+invisible character counts, so a profile whose `php` is wrapped in U+202A and U+202C fits `not php`.
+Skills ignore case by Unicode's default rule, so the Turkish `İ` and `ı` aren't `i`: `İngilizce` misses
+`ingilizce`, and `YAZILIM` misses `yazılım`.
+
+`load` has no comments, and a line's first word is always its id. So `# backend` saves `backend` as `#`,
+and `not java`, with its id forgotten, saves `java` as `not`.
 
 The exit code is 1 for a refused search, id or profile, 2 for a wrong command line, such as one with
 a malformed id, and 3 if the store or another file can't be used.
@@ -72,6 +79,9 @@ In `status`, `board` counts those, and `profiles` every id that was ever recorde
 match nobody by themselves. `find` and `catch-up` go in the order of the profiles' ids. A long
 catch-up commits in batches, and each sees the searches and the board as they are then. If it's
 killed, run it again.
+
+A profile is *sent* when `record` gets to its line, and not when the run starts. So a run that's under
+way can bring back someone who has just withdrawn, and log matches for them. Withdraw them again after it.
 
 The counts that filing goes by follow the board: each profile counts once, with the terms that it has
 now. Once `merge` has succeeded, the files have only the id and the pairs of a profile that was
@@ -93,6 +103,7 @@ the same search, so nobody who was logged with it under an earlier id is logged 
 
 OLD is then free for another search. The log never has the same profile and search id twice, so while
 a search has an id that another once had, it doesn't hear of those who were logged with that id.
+That goes for an id that it took by `save` or by `rename`. `find` still shows them.
 
 A rename takes about as long as a `save`. Don't go back to an earlier version afterward: it doesn't know
 the search's earlier ids, so it would log those people again, and its merges would drop the ids.

@@ -140,6 +140,14 @@ test "load ignores the marks that begin a line, and keeps any that's in an id" (
   })
 }
 
+test "load has no comments, and a range without salary is a skill" with scenarios {
+  with_store(() => {
+    succeed("load -", "# backend\nnot java\npay 90000..140000")
+    expect output("list")
+      == "#\tbackend\tskill:backend\nnot\tjava\tskill:java\npay\t90000..140000\tskill:90000..140000\n"
+  })
+}
+
 test "whatever fails, searches are changed wholly or not at all" with scenarios {
   with_store(() => {
     succeed("load -", "a go\nb sql")
@@ -596,6 +604,14 @@ test "a zero-width space doesn't change a profile's skill" with scenarios {
   with_store(() => {
     succeed("load -", "php php\nno-php not php")
     expect output("record", profile("ada", "php\u{200b}")) == "1\tada\tphp\n"
+  })
+}
+
+test "Turkish letters aren't i, and invisible characters other than the six count" with scenarios {
+  with_store(() => {
+    succeed("load -", "x ingilizce or yazılım or php")
+    others = profile("a", "İngilizce YAZILIM \u{202a}php\u{202c}")
+    expect output("preview", others + profile("b", "INGILIZCE")) == "b\tx\n"
   })
 }
 
@@ -1250,6 +1266,23 @@ test "a run that stays open follows what others do to the ledgers" with scenario
     process.close_input()
     expect process.wait_for_exit(1s) == 0 and process.stdout() == "1\ta\tx\n3\tc\tx\n"
     expect output("find zig") == "a\nb\nc\n" and output("status").contains("board: 42\n")
+  })
+}
+
+test "a run that's under way brings back someone who withdrew before it got to their line"
+    with scenarios {
+  with_store(() => {
+    succeed("record", ada)
+    succeed("save x 'go or php'")
+    process = start_command("record")
+    process.type_text(bob)
+    expect becomes_true(1s, () => process.stdout() == "1\tbob\tx\n")
+
+    succeed("withdraw ada")
+    process.type_text(ada)
+    process.close_input()
+    expect process.wait_for_exit(1s) == 0 and output("log --after 1") == "2\tada\tx\n"
+    expect output("find go") == "ada\n"
   })
 }
 
