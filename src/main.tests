@@ -140,6 +140,21 @@ test "load ignores the marks that begin a line, and keeps any that's in an id" (
   })
 }
 
+test "a no-break space sets off an id in load" with scenarios {
+  with_store(() => {
+    succeed("load -", "web\u{a0}react\nbe\u{3000}rust\n\u{a0}ops\u{202f}\u{2009}go\u{a0}or zig\n")
+    refusal = run_command("load -", input: "ok\u{a0}sql\nlonely\u{a0}\n")
+    expect refusal.exit_code == 1 and refusal.stdout == "" and refusal.stderr.contains("line 2")
+    expect output("list")
+      == "be\trust\tskill:rust\nops\tgo or zig\tskill:go, skill:zig\nweb\treact\tskill:react\n"
+
+    expect output("record", profile("ada", "React zig")) == "1\tada\tops\n2\tada\tweb\n"
+    succeed("remove web")
+    succeed("rename be web")
+    expect output("record", profile("ada", "rust") + profile("bo", "rust")) == "3\tbo\tweb\n"
+  })
+}
+
 test "load has no comments, and a range without salary is a skill" with scenarios {
   with_store(() => {
     succeed("load -", "# backend\nnot java\npay 90000..140000")
