@@ -155,6 +155,49 @@ test "a no-break space sets off an id in load" with scenarios {
   })
 }
 
+// What may come before an id, between it and its query, or after that.
+table Gap       | text: Str {
+  nothing       | ""
+  space         | " "
+  spaces        | "  "
+  tab_in_spaces | " \t "
+  mark          | " \u{feff}"
+  line_break    | " \u{2028}"
+}
+
+table Ending | text: Str {
+  nothing    | ""
+  query      | "not go"
+  slip       | "go or -php"
+}
+
+test "load does the same with any kind of space as with a plain one" (
+  lines: List<(Gap, Bool, Gap, Ending, Gap)>,
+  first_kind: u8,
+) with scenarios {
+  var plain = ""
+  for number, (indent, has_id, gap, ending, rest) in lines {
+    id = if has_id { "s{number}" } else { "" }
+    plain.add("{indent.text}{id}{gap.text}{ending.text}{rest.text}\n")
+  }
+
+  kinds = samples.spaces.char_list()
+  var pasted = ""
+  for at, c in plain.char_list() {
+    pasted.push_char(if c == ' ' { kinds[(at + first_kind) % kinds.size] } else { c })
+  }
+
+  with_store(() => {
+    succeed("--store plain init")
+    for index, line in plain.lines() {
+      expect run_command("load -", input: pasted.lines()[index])
+        == run_command("--store plain load -", input: line)
+    }
+
+    expect output("list") == output("--store plain list")
+  })
+}
+
 test "load has no comments, and a range without salary is a skill" with scenarios {
   with_store(() => {
     succeed("load -", "# backend\nnot java\npay 90000..140000")

@@ -1,11 +1,7 @@
 import json
 import unicode
 import ./profiles
-import ./samples { Wish }
-
-// Every character that Unicode calls a space, apart from tabs and line breaks.
-const spaces = "\u{20}\u{a0}\u{1680}\u{2000}\u{2001}\u{2002}\u{2003}\u{2004}\u{2005}\u{2006}"
-  + "\u{2007}\u{2008}\u{2009}\u{200a}\u{202f}\u{205f}\u{3000}"
+import ./samples { Wish, spaces }
 
 fn saved_query(written: Str) -> Query { parse_saved(QueryText(written).text) }
 
