@@ -86,7 +86,8 @@ None.
 - Ledgers merge by themselves, so a rare `record` or `withdraw` is slow.
 - `merge` exits with 3 if it can't remove a file that it has replaced. Other changes only warn.
 - After exit code 3, the change or the last batch may or may not have been made. Repeating it is safe.
-- `load` has no comments, and a line's first word is always its id.
+- `load` has no comments, and a line's first word is always its id. Any kind of space may come before
+  or after that, and a line of nothing but spaces is blank. A line separator such as U+2028 isn't a space.
 - `load` refuses a file that has an id twice, and `remove` refuses an id that isn't saved.
 - If the old id isn't saved and the new one is, as when a rename is repeated, `rename` names both.
 - `load` ignores byte-order marks at the start of any line. One that's anywhere else in an id stays.

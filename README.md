@@ -238,7 +238,8 @@ store's records would pass for sound if they were spliced into the log, lined up
 - Simulations kill the program, cut the power and fail the disk at its file operations, and run
   commands side by side, which includes withdrawals, edits and renames during a long catch-up.
 - Each byte of a small store is changed in turn, and stores from earlier versions are read.
-- Every kind of space, punctuation and ignored character is tried in searches and skills.
+- Every kind of space, punctuation and ignored character is tried in searches and skills, and every
+  kind of space around the ids in `load`.
 - A copy's log is put in a store's place from each byte on, during a batch and during a read. Two
   hard-linked copies record at once.
 - The bytes that a lookup reads are counted, and so are those that it takes to notice another's log.

@@ -44,7 +44,7 @@ pub fn load(folder: Path, file: Path?) {
   io.reader_or_stdin(file).each_line(line => {
     line_number += 1
     written = line.utf8() else fail BadInput { line_number, message: "it isn't UTF-8" }
-    text = after_byte_order_marks(written)
+    text = profiles.with_plain_spaces(after_byte_order_marks(written))
     if text.is_blank() { return }
 
     (word, query) = split_first_word(text.trim())

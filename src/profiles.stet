@@ -36,6 +36,18 @@ pub fn without_invisibles(text: Str) -> Text {
   kept
 }
 
+// Tabs and line breaks stay as they are.
+pub fn with_plain_spaces(text: Str) -> Text {
+  if text.is_ascii() { return text }
+
+  var plain = ""
+  for c in text.chars {
+    plain.push_char(if c.is_space() and not c.is_unsafe_to_print() { ' ' } else { c })
+  }
+
+  plain
+}
+
 // Reads a line of JSON. An unknown field is refused, because a misspelled "salary" would lead to
 // wrong matches, and those can't be taken out of the log.
 pub fn parse(line: [u8]) -> Profile {

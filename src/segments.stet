@@ -37,11 +37,7 @@ pub type QueryText { pub readonly text: Text }
 // Invisible characters are dropped here, and other kinds of space become plain ones. The parser
 // can't do that, since it has to go on reading the texts that were saved with them.
 pub fn QueryText.new(written: Str) -> QueryText {
-  var text = ""
-  for c in profiles.without_invisibles(written).trim().chars {
-    text.push_char(if c.is_space() and not c.is_unsafe_to_print() { ' ' } else { c })
-  }
-
+  text = profiles.with_plain_spaces(profiles.without_invisibles(written).trim())
   _ = syntax.parse(text)
   QueryText { text: text.trim() }
 }
