@@ -1,4 +1,5 @@
 // These tests run the real main on a simulated machine.
+import bytes { Bytes }
 import random
 import tasks
 import server/scenarios {
@@ -1650,6 +1651,39 @@ test "an old store's pairs aren't logged again after a rename" with scenarios {
     for id in ["both", "no-php", "paid", "web"] { succeed("rename {id} new-{id}") }
     expect output("record", ada + bob) == "" and new_pairs("new-paid", ada + bob) == ""
     expect output("record", profile("eve", "php sql")) == "9\teve\tnew-web\n"
+  })
+}
+
+// The manifest as the last version before `rename` had it, so don't change these. That version
+// refuses a store whose manifest it can't decode. Those before it know fewer of the fields.
+data OldExtent { at: Size, size: Size, checksum: u32 }
+data OldSeal { directory: OldExtent, entry_count: Size }
+type OldKind = segment | ledger
+data OldTableFile { kind: OldKind, number: Size, seal: OldSeal, profile_count: Size }
+data OldMark { at: Size = 0, match_count: Size = 0 }
+data OldLog { end: OldMark = OldMark {}, milestones: List<OldMark> = [], stamp: List<u8> = [] }
+
+data OldManifest is Bytes {
+  next_number: Size = 1,
+  segments: List<OldTableFile> = [],
+  search_count: Size = 0,
+  ledgers: List<OldTableFile> = [],
+  profile_count: Size = 0,
+  log: OldLog = OldLog {},
+  board_count: Size = 0,
+}
+
+fn opens_before_rename() -> Bool {
+  frame = read_file_bytes("standing-store/manifest") else panic("a store has a manifest")
+  bytes.try_decode<OldManifest>(frame[12..]) is not none
+}
+
+test "a version from before rename can't open a store that has had one" with scenarios {
+  with_store(() => {
+    succeed("save a rust")
+    succeed("record", ada)
+    succeed("rename a b")
+    expect not opens_before_rename()
   })
 }
 
