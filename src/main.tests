@@ -9,6 +9,7 @@ import server/scenarios {
 }
 import ./model { Model, SearchId, Step, bystander_id }
 import ./samples { Person }
+import ./stores
 
 fn with_machine(scene: fn()) { scenarios.run(main, autostart: false, scene) }
 
@@ -986,6 +987,7 @@ fn run_with_model(steps: [Step], has_ballast: Bool, visitor: Person) {
     }
 
     expect output("log") == model.log(after: 0)
+    check_rows_are_known()
   })
 }
 
@@ -1684,6 +1686,55 @@ test "a version from before rename can't open a store that has had one" with sce
     succeed("record", ada)
     succeed("rename a b")
     expect not opens_before_rename()
+  })
+}
+
+// The prefixes of the keys that the earliest version that can open the store knows. It would pass
+// over any others, so a new kind of row needs a manifest that it can't read.
+fn known_rows() -> List<Text> {
+  before_rename: List<Text> = [
+    "segment s", "segment t", "segment v", "ledger b", "ledger p", "ledger t",
+  ]
+  if opens_before_rename() { before_rename } else { before_rename + ["segment u"] }
+}
+
+fn check_rows_are_known() {
+  known = known_rows()
+  main_host().run_function(() => stores.view("standing-store", store => {
+    files = store.manifest.segments + store.manifest.ledgers
+    var opened = store.open(files)
+    for index, edit table in opened {
+      for position in 0..table.entry_count {
+        expect known.has("{files[index].kind.name} {table.key_at(position).cut(':').0}")
+      }
+    }
+  }))
+}
+
+// The last version that had no number in its manifest wrote these. Ada was logged with `a`, which
+// was then renamed to `b`.
+const saved_renamed = embed "saved-renamed/"
+
+test "any change to a store that had a rename in an earlier version keeps out those before it"
+    with scenarios {
+  change = each(
+    "save c go",
+    "load -",
+    "remove b",
+    "rename b c",
+    "record profiles",
+    "withdraw ada",
+    "merge",
+  )
+
+  with_machine(() => {
+    for (name, contents) in saved_renamed { write_file("standing-store/{name}", contents) }
+    expect output("catch-up --all") == "" and opens_before_rename()
+
+    write_file("profiles", bob)
+    succeed(change, "c go")
+    expect not opens_before_rename()
+    expect output("catch-up --all") == "" and output("log") == "1\tada\ta\n"
   })
 }
 
