@@ -12,6 +12,7 @@ None.
 3. The same search and profile are never recorded twice, whatever crashes or is sent again, and
    whichever of `record` and `catch-up` finds them, also when they run at once. A renamed search is
    the same search, so it isn't recorded again with anyone whom it had under an earlier id.
+   That holds on going back a version too: every earlier one refuses a store that this one has changed.
 4. A search or a match that has been acknowledged is never lost, and a removed search never returns.
 5. A damaged file is reported. It's never taken for an empty one, or for other data.
 6. Commands that run at the same time don't lose or repeat each other's work.
@@ -93,6 +94,8 @@ None.
 - `load` ignores byte-order marks at the start of any line. One that's anywhere else in an id stays.
 - `load` accepts a last line with no line break, so a file that's cut short can save half a query.
 - An older manifest that's put back may pass for a crash, which is an exception to rules 4 and 5.
+- A store that a later version has made or changed is refused with exit code 3. Reading an earlier
+  version's store, or a command that finds nothing to change, leaves it open to that version.
 - `init` leaves a store alone, and refuses any other folder that isn't empty.
 - Other files in the store's folder are left alone, unless one has a name that the store has used or
   is about to, such as segment-000012.

@@ -90,8 +90,12 @@ that still has them open, keeps what they held.
 
 **A store from an earlier version** opens with an empty board, and a profile joins it when it's next
 sent. Its earlier pairs stay recorded. The counts that earlier versions made stay for good, with the
-names of their skills, and the board's are added to them. Those versions can't open a store once this
-one has changed it.
+names of their skills, and the board's are added to them.
+
+**Earlier versions** refuse a store once this one has made or changed it. They exit with 3 and change
+nothing, and though they say that its manifest is damaged, it isn't. To go back, restore a backup from
+before the change. A store whose renames were all made by an earlier version is still open to those
+from before `rename`, which would repeat its pairs, until this version first changes it, as `merge` does.
 
 With a million made-up profiles, the ledgers took 110 MB. Recording or withdrawing one took about 12 ms,
 and so did `save`. `find` took 1 s, and `catch-up` 6 s for a search that 4,000 fit and 16 s for one that
@@ -105,8 +109,7 @@ OLD is then free for another search. The log never has the same profile and sear
 a search has an id that another once had, it doesn't hear of those who were logged with that id.
 That goes for an id that it took by `save` or by `rename`. `find` still shows them.
 
-A rename takes about as long as a `save`. Don't go back to an earlier version afterward: it doesn't know
-the search's earlier ids, so it would log those people again, and its merges would drop the ids.
+A rename takes about as long as a `save`.
 
 ## The files
 - **segment-N** has searches, their lists by term, and the earlier ids of those that were renamed. It
@@ -214,6 +217,7 @@ copied over the store's folder (see REVIEWS.md).
 **Commits, damage and the log.** Proved:
 - A change asks for the exclusive lock before it reads the manifest, and clears away unused files
   only after any new manifest has been saved. Apart from `init`, nothing else calls for that save.
+- Each manifest that's saved has this version's number, and none with a later number is accepted.
 - A table is cleared away only if the manifest doesn't have it, and its name is one that the store
   could have given by now, or would give to one of its next ten tables.
 - A batch calls for the log's sync after its last record, and before it returns to be committed.
@@ -226,7 +230,7 @@ copied over the store's folder (see REVIEWS.md).
 Only tested: that the locks are held for long enough, that waiting commands get their turn, that
 what's acknowledged survives, and that leftovers do get cleared away. Also that every value is read
 through that function, that damage is reported, that another copy's log never has the stamp, and what
-`log` prints.
+`log` prints. That earlier versions refuse the store is tested with a copy of their manifest's layout.
 
 **Checked at run time:** checksums, that a table's keys are written in order, and that a record has
 the expected profile or number. Damage is noticed only when its part of a file is read. Another

@@ -7,6 +7,7 @@ import server/scenarios {
   power_loss, read_file, read_file_bytes, remove_file, run_command, set_disk_fault, start_command,
   write_file,
 }
+import ./extents
 import ./model { Model, SearchId, Step, bystander_id }
 import ./samples { Person }
 import ./stores
@@ -1690,17 +1691,20 @@ test "a version from before rename can't open a store that has had one" with sce
 }
 
 // The prefixes of the keys that the earliest version that can open the store knows. It would pass
-// over any others, so a new kind of row needs a manifest that it can't read.
-fn known_rows() -> List<Text> {
-  before_rename: List<Text> = [
-    "segment s", "segment t", "segment v", "ledger b", "ledger p", "ledger t",
-  ]
-  if opens_before_rename() { before_rename } else { before_rename + ["segment u"] }
+// over any others, so a new kind of row needs a new `stores.current_version`.
+fn known_rows(version: Size) -> List<Text> {
+  first: List<Text> = ["segment s", "segment t", "segment v", "ledger b", "ledger p", "ledger t"]
+  match version {
+    0 => first
+    1 => first + ["segment u"]
+    else => panic("list the rows of version {version}")
+  }
 }
 
 fn check_rows_are_known() {
-  known = known_rows()
+  expect not opens_before_rename()
   main_host().run_function(() => stores.view("standing-store", store => {
+    known = known_rows(store.manifest.version)
     files = store.manifest.segments + store.manifest.ledgers
     var opened = store.open(files)
     for index, edit table in opened {
@@ -1735,6 +1739,29 @@ test "any change to a store that had a rename in an earlier version keeps out th
     succeed(change, "c go")
     expect not opens_before_rename()
     expect output("catch-up --all") == "" and output("log") == "1\tada\ta\n"
+  })
+}
+
+test "a store that a later version has changed is refused, and left as it is" with scenarios {
+  with_store(() => {
+    succeed("load -", some_searches)
+    write_file("profiles", ada)
+    var manifest =
+      main_host().run_function(() => stores.view("standing-store", store => store.manifest))
+    manifest.version += 1
+    var frame = List<u8>()
+    extents.append_frame(edit frame, manifest)
+    write_file("standing-store/manifest", frame)
+
+    before = store_files()
+    for arguments in Concurrent.all.map(command => command.arguments) + ["init"] {
+      expect run_command(arguments) == CommandResult {
+        exit_code: 3,
+        stderr: "standing: the store in standing-store needs a later version of standing\n",
+      }
+    }
+
+    expect store_files() == before
   })
 }
 

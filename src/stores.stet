@@ -15,6 +15,10 @@ pub type Kind = segment | ledger
 // `profile_count` is how many profiles a segment's filing counted, which says how fresh it is.
 pub data TableFile { kind: Kind, number: Size, seal: Seal, profile_count: Size }
 
+// Raise this for anything new in the files that an earlier version would pass over. Those from
+// before there was a number can't decode a manifest that has one.
+const current_version = 1
+
 pub data Manifest {
   next_number: Size = 1,
   segments: List<TableFile> = [],  // The oldest comes first.
@@ -23,19 +27,21 @@ pub data Manifest {
   profile_count: Size = 0,
   log: match_log.State = match_log.State {},
   board_count: Size = 0,
+  version: Size = 0,  // Of the last program that changed the store.
 }
 
 pub Manifest is Bytes { is_saved = true }
 
 pub data Store { folder: Path, manifest: Manifest }
 
-pub type Refusal = no_store(folder: Text) | not_empty(folder: Text)
+pub type Refusal = no_store(folder: Text) | not_empty(folder: Text) | too_new(folder: Text)
 
 pub Refusal is Shown {
   fn text(self) -> LogLine {
     match self {
       :no_store(folder) => "there's no store in {folder} (\"standing init\" makes one)"
       :not_empty(folder) => "{folder} has files in it, and no manifest"
+      :too_new(folder) => "the store in {folder} needs a later version of standing"
     }
   }
 }
@@ -49,7 +55,7 @@ pub fn create(folder: Path) {
   if names.has("manifest") {
     _ = load(folder)
   } else if names.all(name => file_trees.is_unfinished(name)) {
-    save(folder, Manifest {})
+    save(folder, Manifest { version: current_version })
   } else {
     fail Refusal.not_empty(folder.display())
   }
@@ -86,7 +92,10 @@ pub fn change<R, E>(
   before = load(folder)
   var store = Store { folder, manifest: before }
   outcome = make_change(edit store)
-  if store.manifest != before { save(folder, store.manifest) }
+  if store.manifest != before {
+    store.manifest.version = current_version
+    save(folder, store.manifest)
+  }
 
   if must_erase {
     store.erase_unused_files()
@@ -139,6 +148,7 @@ pub fn give_way(folder: Path, patience: Duration) {
 
 fn load(folder: Path) -> Manifest {
   claim before io.open(_) { io.sync returned _ }
+  claim if succeeds { result.version <= current_version }
 
   // A run may have been killed after it renamed the manifest and before it synced the folder.
   // Nothing may be shown or built on that manifest while a power cut could still undo it.
@@ -149,10 +159,15 @@ fn load(folder: Path) -> Manifest {
   extent = extents.frame_at(file, 0, size)
   if extent.end() != size { fail extents.damaged(file) }
 
-  extents.read<Manifest>(file, extent)
+  manifest = extents.read<Manifest>(file, extent)
+  if manifest.version > current_version { fail Refusal.too_new(folder.display()) }
+
+  manifest
 }
 
 fn save(folder: Path, manifest: Manifest) {
+  // Whatever this version commits keeps out the earlier ones.
+  proved require manifest.version == current_version
   claim if succeeds { io.save(durable: true) returned _ }
 
   var contents = List<u8>()
