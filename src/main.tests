@@ -903,6 +903,19 @@ test "whatever fails, nothing that was taken back outlasts a merge that succeeds
   })
 }
 
+test "after a backup is copied over the store, a merge still erases a withdrawn profile"
+    with scenarios {
+  with_store(() => {
+    succeed("record", profile("ada", "secret-skill"))
+    copy_store("backup")
+    for number in 1..=12 { succeed("record", profile("p{number}", "rust")) }
+    copy_store("standing-store", from: "backup")
+    succeed("withdraw ada")
+    succeed("merge")
+    expect not has_secrets()
+  })
+}
+
 fn take_step(edit model: Model, step: Step) {
   match step {
     :save(id, wish) => {
@@ -1463,10 +1476,11 @@ test "an old store's board starts empty, and is counted on top of its old counts
   })
 }
 
-fn copy_store(to: Str) {
+// As `cp -a` does, this leaves whatever else is in the other folder.
+fn copy_store(to: Str, from: Str = "standing-store") {
   main_host().edit_disk(
     disk => for path in disk.files.keys() {
-      if path.strip_prefix("standing-store/") is some(name) {
+      if path.strip_prefix("{from}/") is some(name) {
         disk.write_file("{to}/{name}", copy disk.files[path])
       }
     }
