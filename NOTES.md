@@ -23,7 +23,9 @@ None.
 10. Once `withdraw` has succeeded, no new match is logged for that person until they're sent again,
     even by a catch-up that's under way. A profile is *sent* when `record` gets to its line.
 11. Once `merge` has succeeded, the files hold only the id and the pairs of a profile that was
-    withdrawn or replaced before it. The counts that earlier versions made are the one exception.
+    withdrawn or replaced before it, even after a restore from a backup of any age. Where it can't make
+    sure of that, it exits with 3 and names the file. The counts that earlier versions made are the one
+    exception.
 12. A rename changes only what a search is called. It's still the same search, and fits the same people.
     The one exception: a search that takes a used id isn't logged, while it has that id, with those who
     were logged under it.
@@ -98,4 +100,5 @@ None.
   version's store, or a command that finds nothing to change, leaves it open to that version.
 - `init` leaves a store alone, and refuses any other folder that isn't empty.
 - Other files in the store's folder are left alone, unless one has a name that the store has used or
-  is about to, such as segment-000012.
+  is about to, such as segment-000012. A copy of a table under another name is the owner's, whatever it holds.
+- A merge that names a file which it wasn't sure of has still merged, and erased the others.

@@ -88,6 +88,12 @@ now. Once `merge` has succeeded, the files have only the id and the pairs of a p
 withdrawn or replaced before it. The old files are removed, not overwritten, so a backup, or a command
 that still has them open, keeps what they held.
 
+A backup that's copied over the folder leaves the store's later tables there, and `merge` removes those
+too. It leaves your own files alone, even a copy of a table under another name. But a file that's named
+like a table, such as ledger-000019, may be unreadable, or hold a table that's damaged or that an earlier
+version wrote. Then `merge` can't tell whose it is, so it exits with 3 and names it. Remove it, or rename
+it if it's yours, and merge again.
+
 **A store from an earlier version** opens with an empty board, and a profile joins it when it's next
 sent. Its earlier pairs stay recorded. The counts that earlier versions made stay for good, with the
 names of their skills, and the board's are added to them.
@@ -120,7 +126,8 @@ A rename takes about as long as a `save`.
   it is what commits a change, so the log and the ledgers can't disagree after a crash.
 - **waiting-room** is an empty folder. Commands lock it to show that they're waiting for a turn.
 
-Small segments and ledgers merge by themselves. Everything is read through a checksum. Back up and
+Small segments and ledgers merge by themselves. Each ends with its own number, and everything is read
+through a checksum. Back up and
 restore the folder as a whole, while no command is changing it, and not by hard links. An older
 manifest that's put back may pass for a crash. The next batch then cuts the later matches off the
 log, and gives their numbers to others.
@@ -211,15 +218,15 @@ nothing, and the number in `status`.
   keeps the removals unless it takes in the oldest segment.
 
 Only tested: writing the new table and putting it in the old ones' place, when to merge, and that no
-file is left with what a withdrawn or replaced profile said. One can be left if a backup has been
-copied over the store's folder (see REVIEWS.md).
+file is left with what a withdrawn or replaced profile said, even after a restore.
 
 **Commits, damage and the log.** Proved:
 - A change asks for the exclusive lock before it reads the manifest, and clears away unused files
   only after any new manifest has been saved. Apart from `init`, nothing else calls for that save.
 - Each manifest that's saved has this version's number, and none with a later number is accepted.
 - A table is cleared away only if the manifest doesn't have it, and its name is one that the store
-  could have given by now, or would give to one of its next ten tables.
+  could have given by now, or would give to one of its next ten tables. Or else the file has been
+  examined, and found to be the table that was sealed under that name. The examining is only tested.
 - A batch calls for the log's sync after its last record, and before it returns to be committed.
 - Before a batch cuts the log or adds to it, the file is locked, and the manifest's stamp is found
   where the log should end. A reader hands on a group of records only if it finds that stamp after

@@ -27,7 +27,7 @@ fn write_ledger(number: Size, changes: Map<Person, Wants?>) -> Table {
   }
 
   path: Path = "ledger-{number}"
-  tables.open(path, writer.seal(path))
+  tables.open(path, writer.seal(path, number: 1))
 }
 
 fn latest(history: [Map<Person, Wants?>], person: Person) -> Profile? {

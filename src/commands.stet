@@ -216,11 +216,11 @@ pub fn status(folder: Path) {
     add("segments: {manifest.segments.size}\n")
     for file in manifest.segments {
       counted = file.profile_count.with_noun("profile", "profiles")
-      add("  {file.name()}: {file.size()} bytes, filed by the counts of {counted}\n")
+      add("  {file.name()}: {file.seal.file_size()} bytes, filed by the counts of {counted}\n")
     }
 
     add("ledgers: {manifest.ledgers.size}\n")
-    for file in manifest.ledgers { add("  {file.name()}: {file.size()} bytes\n") }
+    for file in manifest.ledgers { add("  {file.name()}: {file.seal.file_size()} bytes\n") }
   })
 }
 

@@ -54,7 +54,7 @@ LogOptions is cli.Cli { after as "--after NUMBER" }
 
 // No command gets around the rules for a change, for removing a table, or for a new record.
 claim never uses stores.save except [stores.create, stores.change]
-claim never uses io.remove except [stores.Store.remove_table]
+claim never uses io.remove except [stores.Store.remove_table, stores.Store.clear_stray]
 claim never uses match_log.Writer.add except [recording.record_profile]
 
 // Only sending a profile puts it on the board, so nothing else brings back someone who has left.

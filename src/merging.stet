@@ -16,7 +16,9 @@ pub fn merge_everything(edit store: Store) {
   segments.merge(edit store, 0)
 }
 
-fn first_due(files: [TableFile]) -> Size? { first_to_merge(files.map(file => file.size())) }
+fn first_due(files: [TableFile]) -> Size? {
+  first_to_merge(files.map(file => file.seal.directory.end()))
+}
 
 // The newest table takes in those before it, until it meets one that's over twice their total size.
 fn first_to_merge(sizes: [Size]) -> Size? {

@@ -6,6 +6,7 @@ import bytes { Bytes }
 import file_changes
 import file_trees
 import io
+import system
 import ./extents
 import ./match_log
 import ./tables { Seal, Table }
@@ -34,7 +35,11 @@ pub Manifest is Bytes { is_saved = true }
 
 pub data Store { folder: Path, manifest: Manifest }
 
-pub type Refusal = no_store(folder: Text) | not_empty(folder: Text) | too_new(folder: Text)
+pub type Refusal =
+  | no_store(folder: Text)
+  | not_empty(folder: Text)
+  | too_new(folder: Text)
+  | not_erased(folder: Text, names: List<Text>)
 
 pub Refusal is Shown {
   fn text(self) -> LogLine {
@@ -42,6 +47,10 @@ pub Refusal is Shown {
       :no_store(folder) => "there's no store in {folder} (\"standing init\" makes one)"
       :not_empty(folder) => "{folder} has files in it, and no manifest"
       :too_new(folder) => "the store in {folder} needs a later version of standing"
+      :not_erased(folder, names) => {
+        listed = system.unquoted_line(names.join(", "))
+        "couldn't make sure that {listed} in {folder} has no withdrawn profile: remove it, or rename it if it's yours"
+      }
     }
   }
 }
@@ -179,19 +188,16 @@ fn file_name(kind: Kind, number: Size) -> Text { "{kind.name}-{number.zero_pad(6
 
 pub fn TableFile.name(self) -> Text { file_name(@kind, @number) }
 
-pub fn TableFile.size(self) -> Size { @seal.directory.end() }
-
 // A change that didn't finish has sealed fewer tables than this.
 const unfinished_tables = 10
 
-fn Manifest.is_unused_table(self, name: Str) -> Bool {
-  (word, some(digits)) = name.cut('-') else return false
-  kind = Kind.from_name(word) else return false
-  written = digits.parse_digits(10) else return false
-  number = Size.of(written) else return false
-  name == file_name(kind, number)
-    and number < @next_number + unfinished_tables
-    and not (@segments + @ledgers).any(file => file.name() == name)
+// Returns the number in a name that's spelled as a table's, unless the store is using that table.
+fn Manifest.unused_number(self, name: Str) -> Size? {
+  (word, digits) = name.cut('-')
+  kind = try Kind.from_name(word)
+  number = try Size.of(try (try digits).parse_digits(10))
+  is_in_use = (@segments + @ledgers).any(file => file.name() == name)
+  if name == file_name(kind, number) and not is_in_use { number } else { none }
 }
 
 pub fn Store.open(self, files: [TableFile]) -> List<Table> {
@@ -207,14 +213,15 @@ pub fn Store.seal(
 ) -> TableFile {
   number = @manifest.next_number
   @manifest.next_number += 1
-  seal = writer.seal("{@folder}/{file_name(kind, number)}")
+  seal = writer.seal("{@folder}/{file_name(kind, number)}", number)
   TableFile { kind, number, seal, profile_count }
 }
 
 // Removes the tables that a merge has replaced, and whatever an unfinished change left behind.
 fn Store.remove_unused_files(self) {
   for name in io.list_names(@folder) {
-    if @manifest.is_unused_table(name) { @remove_table(name) }
+    number = @manifest.unused_number(name) else continue
+    if number < @manifest.next_number + unfinished_tables { @remove_table(name) }
   }
 
   _ = file_changes.remove_temps(@folder)
@@ -226,8 +233,38 @@ fn Store.erase_unused_files(self) {
   claim if succeeds { io.sync returned _ }
 
   @remove_unused_files()
+  var doubtful = List<Text>()
+  for name in io.list_names(@folder) {
+    if not @clear_stray(name) { doubtful.push(name) }
+  }
+
   io.sync(@folder)
+  if not doubtful.is_empty() { fail Refusal.not_erased(@folder.display(), doubtful) }
 }
+
+// A backup that's copied over the folder leaves the later tables there, whose numbers can be any
+// way ahead of its manifest. Their names may as well be someone else's, so this goes by what they
+// hold. Returns false if the file is left, though the store may have written it.
+fn Store.clear_stray(self, name: Str) -> Bool {
+  // It only removes a table that was sealed under this very name, and that's no longer needed.
+  claim before io.remove(path, _) {
+    identical(path, @path_of(name))
+      and (every file in @manifest.segments + @manifest.ledgers { name != file.name() })
+      and any tables.origin_of(examined, number) returned :original {
+        identical(examined, path) and any kind: Kind { name == file_name(kind, number) }
+      }
+  }
+
+  // `remove_temps` passes over one that it may not open.
+  if name.starts_with(".ledger-") and file_trees.is_unfinished(name) { return false }
+
+  number = @manifest.unused_number(name) else return true
+  origin = tables.origin_of(@path_of(name), number)
+  if origin is :original { io.remove(@path_of(name), durable: false) }
+  origin is not :unknown
+}
+
+fn Store.path_of(self, name: Str) -> Path { "{@folder}/{name}" }
 
 fn Store.remove_table(self, name: Str) {
   // It's a name that this store could have given to a table by now, so it's nobody else's file.
@@ -240,5 +277,5 @@ fn Store.remove_table(self, name: Str) {
   // The store no longer needs it.
   proved require every file in @manifest.segments + @manifest.ledgers { name != file.name() }
 
-  io.remove("{@folder}/{name}", durable: false)
+  io.remove(@path_of(name), durable: false)
 }

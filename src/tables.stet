@@ -1,7 +1,8 @@
 // A sealed table: a file of values in the order of their keys, which is written once.
 //
 // It has small blocks of entries, and then a directory with the first key of each. A lookup reads
-// one block, so its cost hardly depends on the size of the table.
+// one block, so its cost hardly depends on the size of the table. Last comes a *label*, with the
+// number that it was sealed under, which tells a store's own file from someone's copy of it.
 part proofs/tables
 
 import bytes { Anywhere, Bytes }
@@ -17,8 +18,27 @@ data Block is Bytes { entries: List<Entry> = [] }
 data BlockStart { key: Text, position: Size, extent: Extent }
 data Directory is Bytes { blocks: List<BlockStart> = [] }
 
-// What it takes to open a table.
-pub data Seal { directory: Extent, entry_count: Size }
+// The number has a fixed width, so that the label can be found from the end of the file.
+data Label is Bytes { number: [u8; 8] }
+
+const label_size = label(0).size
+
+fn label(number: Size) -> List<u8> {
+  var frame = List<u8>()
+  extents.append_frame(edit frame, Label { number: u64(number).le_bytes() })
+  frame
+}
+
+fn read_label(file: io.File, at: Size) -> Label {
+  extents.read<Label>(file, extents.frame_at(file, at, at + label_size))
+}
+
+// What it takes to open a table. Earlier versions wrote no label.
+pub data Seal { directory: Extent, entry_count: Size, has_label: Bool = false }
+
+pub fn Seal.file_size(self) -> Size {
+  @directory.end() + if @has_label { label_size } else { 0 }
+}
 
 pub type Writer {
   block_bytes: Size,
@@ -60,13 +80,44 @@ fn Writer.end_block(edit self) {
 }
 
 // The file is durable when this returns.
-pub fn Writer.seal(edit self, path: Path) -> Seal {
+pub fn Writer.seal(edit self, path: Path, number: Size) -> Seal {
   claim if succeeds { io.save(durable: true) returned _ }
 
   @end_block()
   directory = extents.append(edit @contents, @directory)
+  @contents.extend(label(number))
   io.save(path, @contents)
-  Seal { directory, entry_count: @entry_count }
+  Seal { directory, entry_count: @entry_count, has_label: true }
+}
+
+// What a file that no manifest names turns out to be.
+pub type Origin =
+  | original  // It's the table that was sealed under the number in its name.
+  | unknown   // It has parts of a table, but no sound label.
+  | other     // It's no table, or a copy of one that has another number.
+
+// Near the start of each block and of the directory, these bytes name the fields of an Entry or a
+// BlockStart. Neither can be part of a UTF-8 text.
+const traces: List<List<u8>> = [
+  [0x02, 0x94, 0x91, 0x79, 0xa0],
+  [0x03, 0x79, 0xa0, 0x45, 0xdd, 0x64, 0xfa],
+]
+
+pub fn origin_of(path: Path, number: Size) -> Origin {
+  if io.stat_no_follow(path)?.kind != :file { return :other }
+
+  file = io.open(path)
+  if last_label(file) is some(found) {
+    return if found.number == u64(number).le_bytes() { :original } else { :other }
+  }
+
+  var origin = Origin.other
+  file.read_with(chunk => if traces.any(each => chunk.contains(each)) { origin = :unknown })
+  origin
+}
+
+fn last_label(file: io.File) -> Label? {
+  read_label(file, try Size.of(file.size() - label_size)) catch extents.Damaged(_) { none }
 }
 
 // It keeps the block that it read last, so reading in order takes each block once.
@@ -81,6 +132,7 @@ pub unique type Table {
 pub fn open(path: Path, seal: Seal) -> Table {
   file = io.open(path)
   directory = extents.read<Directory>(file, seal.directory)
+  if seal.has_label { _ = read_label(file, seal.directory.end()) }
   Table { file, blocks: directory.blocks, entry_count: seal.entry_count }
 }
 

@@ -9,7 +9,7 @@ Number is Bytes
 fn write(path: Path, numbers: Map<Text, Int>) -> Seal {
   var writer = Writer(block_bytes: 24)
   for key in numbers.keys().sorted() { writer.add(key, Number { value: numbers[key] }) }
-  writer.seal(path)
+  writer.seal(path, number: 1)
 }
 
 fn merged(edit tables: [Table], prefix: Str, from: Str = "") -> List<(Text, List<Int>)> {
@@ -67,6 +67,24 @@ test "another table of the same shape is noticed" {
   expect read_all("t", seal) fails extents.Damaged { .. }
 }
 
+test "a table is known by its label, and without that by a block or by its directory" (
+  numbers: Map<Text, Int>,
+  text: Text,
+) {
+  seal = write("t", numbers)
+  sound = io.read("t")
+  expect sound.size == seal.file_size()
+  expect origin_of("t", 1) == :original and origin_of("t", 2) == :other
+
+  for part in [sound[..seal.directory.at], sound[seal.directory.at..seal.directory.end()]] {
+    io.save("t", part)
+    expect origin_of("t", 1) == if numbers.is_empty() { :other } else { :unknown }
+  }
+
+  io.save("t", text)
+  expect origin_of("t", 1) == :other
+}
+
 data Padding { bytes: List<u8> }
 Padding is Bytes
 
@@ -84,7 +102,7 @@ test "a lookup reads little but the value that it's asked for" (is_large: Map<Le
     writer.add(letter.name, Padding { bytes: List.filled(size, u8(0)) })
   }
 
-  seal = writer.seal("t")
+  seal = writer.seal("t", number: 1)
   for letter in Letter.all {
     var table = open("t", seal)
     before = bytes_read()
