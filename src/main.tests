@@ -1340,6 +1340,48 @@ test "two long recordings take turns, and let a third command in" with scenarios
   })
 }
 
+// Runs each of these commands over and over, from staggered starts, for as long as `scene` runs.
+// Returns how long the slowest run of them took.
+fn beside_loops(commands: [Text], scene: concurrent fn()) -> Duration {
+  times = tasks.map_index(commands.size + 1, number => {
+    var slowest = 0s
+    _ = tasks.sleep(37ms * number)
+    if number == commands.size {
+      scene()
+      write_file("done", "")
+    }
+
+    // A command that's kept out gets in once these give up.
+    for _ in 0..40 {
+      if read_file("done") is not none { break }
+      slowest = max(slowest, time_of(commands[number]))
+    }
+
+    slowest
+  })
+
+  times.max() else panic("the scene has one")
+}
+
+// Runs a command that has to succeed, and returns how long it took.
+fn time_of(arguments: Str) -> Duration {
+  started = Clock.monotonic()
+  succeed(arguments)
+  Clock.monotonic() - started
+}
+
+test "previews that keep overlapping don't hold off a withdrawal" with scenarios {
+  with_store(() => {
+    succeed("save x go")
+    write_file("profiles", ada)
+    succeed("record profiles")
+    set_disk_fault(:slow(100ms))
+    _ = beside_loops(List.filled(8, "preview profiles"), () => {
+      expect time_of("withdraw ada") < 2s
+    })
+  })
+}
+
 // Each of these people has so many skills as to fill a batch of the board.
 fn record_large_profiles(ids: [Text]) {
   skills = List.filled_by(4096, i => "x{i}").join(" ")
