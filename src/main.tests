@@ -1382,6 +1382,35 @@ test "previews that keep overlapping don't hold off a withdrawal" with scenarios
   })
 }
 
+// Starts these commands during a slow change, and suspends them once they've waited this long.
+fn suspend_while_waiting(commands: [Text], waited: Duration) -> List<HostProcess> {
+  set_disk_fault(:slow(1s))
+  change = start_command("merge")
+  _ = tasks.sleep(200ms)
+  suspended = commands.map(arguments => start_command(arguments))
+  _ = tasks.sleep(waited)
+  for process in suspended { process.signal(:stop) }
+  expect change.exit_code() is none and change.wait_for_exit(1m) == 0
+  set_disk_fault(:slow(5ms))
+  suspended
+}
+
+fn time_of_long_recording(name: Str) -> Duration {
+  started = Clock.monotonic()
+  expect start_long_recording(name).wait_for_exit(10m) == 0
+  Clock.monotonic() - started
+}
+
+test "a status that's suspended while it waits doesn't slow a recording" with scenarios {
+  with_store(() => {
+    succeed("load -", some_searches)
+    set_disk_fault(:slow(5ms))
+    usual = time_of_long_recording("p")
+    _ = suspend_while_waiting(["status"], waited: 500ms)
+    expect time_of_long_recording("q") < usual * 2
+  })
+}
+
 // Each of these people has so many skills as to fill a batch of the board.
 fn record_large_profiles(ids: [Text]) {
   skills = List.filled_by(4096, i => "x{i}").join(" ")
