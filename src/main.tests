@@ -1382,6 +1382,43 @@ test "previews that keep overlapping don't hold off a withdrawal" with scenarios
   })
 }
 
+table Repeated | arguments: Str {
+  preview      | "preview profiles"
+  status       | "status"
+  find         | "find go"
+  init         | "init"
+  save         | "save web go"
+  record       | "record profiles"
+  catch_up     | "catch-up --all"
+  merge        | "merge"
+}
+
+// A store in which each Concurrent command has something to do.
+fn with_busy_store(scene: fn()) {
+  with_store(() => {
+    succeed("load -", some_searches)
+    succeed("record", cy)
+    write_file("profiles", ada)
+    scene()
+  })
+}
+
+test "beside loops of any short commands, each command waits for a round or two of them at most" (
+  first: Repeated,
+  second: Repeated,
+  newcomer: Concurrent,
+) with scenarios {
+  set_time_limit(120s)
+  with_busy_store(() => {
+    set_disk_fault(:slow(100ms))
+    loops: List<Text> = List.filled_by(6, i => [first, second][i % 2].arguments)
+    copy_store("alone")
+    round = (loops + [newcomer.arguments]).sum(command => time_of("--store alone {command}").ms())
+    slowest = beside_loops(loops, () => { expect time_of(newcomer.arguments).ms() < 2 * round })
+    expect slowest.ms() < 2 * round
+  })
+}
+
 // Starts these commands during a slow change, and suspends them once they've waited this long.
 fn suspend_while_waiting(commands: [Text], waited: Duration) -> List<HostProcess> {
   set_disk_fault(:slow(1s))
@@ -1408,6 +1445,42 @@ test "a status that's suspended while it waits doesn't slow a recording" with sc
     usual = time_of_long_recording("p")
     _ = suspend_while_waiting(["status"], waited: 500ms)
     expect time_of_long_recording("q") < usual * 2
+  })
+}
+
+test "whichever commands are suspended while they wait, the others go on, and they finish later" (
+  first: Concurrent,
+  second: Repeated,
+  waited_ms: u8,
+) with scenarios {
+  set_time_limit(120s)
+  with_busy_store(() => {
+    set_disk_fault(:slow(5ms))
+    usual = time_of_long_recording("p")
+    suspended = suspend_while_waiting([first.arguments, second.arguments], 1ms * waited_ms)
+    expect time_of("save late zig") < 1s and time_of("status") < 1s
+    expect time_of_long_recording("q") < usual * 2
+
+    // A newcomer, and then those that are resumed, get in between the batches of another.
+    succeed("save web 'php and sql'")
+    set_disk_fault(:slow(100ms))
+    recording = start_long_recording("r")
+    expect becomes_true(1m, () => recording.stdout() != "")
+    succeed("remove late")
+    for process in suspended { process.signal(:cont) }
+    for process in suspended { expect process.wait_for_exit(1m) == 0 }
+    expect recording.exit_code() is none and recording.wait_for_exit(1m) == 0
+  })
+}
+
+test "a change that's suspended while it waits doesn't slow a catch-up" with scenarios {
+  with_store(() => {
+    record_large_profiles(["a", "b", "c", "d"])
+    succeed("load -", "x go\ny go")
+    set_disk_fault(:slow(5ms))
+    usual = time_of("catch-up x")
+    _ = suspend_while_waiting(["withdraw a"], waited: 500ms)
+    expect time_of("catch-up y") < usual * 2
   })
 }
 
