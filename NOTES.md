@@ -31,6 +31,8 @@ None.
     were logged under it.
 13. Whatever crashes or runs at the same time, a search that's being renamed is saved under just one of
     its two ids, and under the new one once `rename` has succeeded.
+14. Neither a stream of short commands nor one that's suspended while it waits holds up the others for
+    long. Waiting commands get in between batches, and a suspended one finishes once it's resumed.
 
 ## Other rules that a user would notice
 - An id is one word with no control characters, and its case counts. Skills and keywords ignore case,
@@ -84,8 +86,8 @@ None.
   file as it is. A log counts as another's even if that copy recorded the very same matches.
 - Whatever comes after this store's last match is taken for a crash's leftovers, even if a copy wrote
   it. `log` doesn't show it, and the next batch cuts it off. If the store has no match yet, that's any log.
-- Commands that are waiting for a batch go before the next one, in any order. `record` and `catch-up`
-  give them up to twice as long as that batch took, and any change gives those ahead of it 0.1 s.
+- A command that was suspended while it waited goes ahead of those who come after it's resumed.
+- A command that has waited 10 s for a turn says so once, and goes on waiting.
 - Ledgers merge by themselves, so a rare `record` or `withdraw` is slow.
 - `merge` exits with 3 if it can't remove a file that it has replaced. Other changes only warn.
 - After exit code 3, the change or the last batch may or may not have been made. Repeating it is safe.

@@ -117,6 +117,19 @@ That goes for an id that it took by `save` or by `rename`. `find` still shows th
 
 A rename takes about as long as a `save`.
 
+## Taking turns
+Commands use the store in the order that they ask for it. Those that only read share a turn, which
+lasts until they've opened their files. `record` and `catch-up` go to the back of the line after each
+batch, so a busy store slows them. With a million searches and sixteen loops of `preview`, a `save`
+took under 0.1 s.
+
+A command that's suspended while it waits, as by Ctrl-Z, is passed over after about half a second, and
+costs nothing more. **One that's suspended during its own turn may hold the others up** until it's
+resumed or ended, even if it only reads. A long `record` or `catch-up` is in its own turn most of the time.
+
+A reader that can't write in waiting-room has no place in line, and gets in when it finds the store
+free. The order also needs a disk that keeps a file's time to a fraction of a second, which FAT doesn't.
+
 ## The files
 - **segment-N** has searches, their lists by term, and the earlier ids of those that were renamed. It
   never changes once it's sealed.
@@ -124,7 +137,7 @@ A rename takes about as long as a `save`.
 - **matches** is the log, which only grows. Each batch ends with a random stamp.
 - **manifest** names the live segments and ledgers, and has the log's end and last stamp. Replacing
   it is what commits a change, so the log and the ledgers can't disagree after a crash.
-- **waiting-room** is an empty folder. Commands lock it to show that they're waiting for a turn.
+- **waiting-room** has an empty file, a *ticket*, for each command that's waiting for a turn.
 
 Small segments and ledgers merge by themselves. Each ends with its own number, and everything is read
 through a checksum. Back up and
@@ -223,6 +236,7 @@ file is left with what a withdrawn or replaced profile said, even after a restor
 **Commits, damage and the log.** Proved:
 - A change asks for the exclusive lock before it reads the manifest, and clears away unused files
   only after any new manifest has been saved. Apart from `init`, nothing else calls for that save.
+- No command asks for the store's lock but through the function that waits its turn.
 - Each manifest that's saved has this version's number, and none with a later number is accepted.
 - A table is cleared away only if the manifest doesn't have it, and its name is one that the store
   could have given by now, or would give to one of its next ten tables. Or else the file has been
@@ -234,7 +248,7 @@ file is left with what a withdrawn or replaced profile said, even after a restor
 - The function that reads a value from a file returns it only if it has the expected checksum.
 - `log` starts at a point numbered no later than `--after`, and asks for all up to the manifest's end.
 
-Only tested: that the locks are held for long enough, that waiting commands get their turn, that
+Only tested: that the locks are held for long enough, that waiting commands get their turn, and how soon, that
 what's acknowledged survives, and that leftovers do get cleared away. Also that every value is read
 through that function, that damage is reported, that another copy's log never has the stamp, and what
 `log` prints. That earlier versions refuse the store is tested with a copy of their manifest's layout.
@@ -247,7 +261,8 @@ store's records would pass for sound if they were spliced into the log, lined up
 - Generated and long seeded runs are compared with a plain model: the matches, the log, the totals,
   the board, what each search is filed under, and the number of candidates.
 - Simulations kill the program, cut the power and fail the disk at its file operations, and run
-  commands side by side, which includes withdrawals, edits and renames during a long catch-up.
+  commands side by side, which includes withdrawals, edits and renames during a long catch-up. They
+  also time commands beside loops of others and beside suspended ones, and restore backups over a store.
 - Each byte of a small store is changed in turn, and stores from earlier versions are read.
 - Every kind of space, punctuation and ignored character is tried in searches and skills, and every
   kind of space around the ids in `load`.
@@ -255,5 +270,5 @@ store's records would pass for sound if they were spliced into the log, lined up
   hard-linked copies record at once.
 - The bytes that a lookup reads are counted, and so are those that it takes to notice another's log.
 - Scripts kill the built program and compare its log with a check of every search in Python, read a
-  log of 15 MB from many points, send very long lines, load two million searches, and put a million
-  profiles on the board.
+  log of 15 MB from many points, send very long lines, load two million searches, put a million
+  profiles on the board, and time changes beside sixteen loops of previews and beside suspended commands.

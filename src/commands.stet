@@ -117,15 +117,10 @@ pub fn preview(folder: Path, file: Path?) {
 }
 
 // A command that commits in batches, and prints each one's matches.
-data Run { folder: Path, new_count: Int = 0, last_batch_time: Duration? = none }
+data Run { folder: Path, new_count: Int = 0 }
 
 fn Run.commit<E>(edit self, log_batch: fn(edit Store) -> (Mark, match_log.State) fails E) {
-  // This is long enough for another run's batch, and for the commands that are waiting behind it.
-  if @last_batch_time is some(time) { stores.give_way(@folder, patience: time * 2) }
-
-  started = Clock.monotonic()
   (from, to) = change_and_merge(@folder, log_batch)
-  @last_batch_time = Clock.monotonic() - started
   @new_count += to.end.match_count - from.match_count
   print_matches(@folder, from, to, after: from.match_count)
 }

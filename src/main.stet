@@ -8,6 +8,7 @@ import ./profiles { Id }
 import ./recording
 import ./segments
 import ./stores
+import ./turns
 
 // Keeps saved searches, and finds every one that a new profile satisfies.
 data Options {
@@ -54,8 +55,17 @@ LogOptions is cli.Cli { after as "--after NUMBER" }
 
 // No command gets around the rules for a change, for removing a table, or for a new record.
 claim never uses stores.save except [stores.create, stores.change]
-claim never uses io.remove except [stores.Store.remove_table, stores.Store.clear_stray]
+
+claim never uses io.remove except [
+  stores.Store.remove_table,
+  stores.Store.clear_stray,
+  turns.Ticket.discard,
+]
+
 claim never uses match_log.Writer.add except [recording.record_profile]
+
+// Nor does any get the store's lock without waiting its turn.
+claim never uses io.lock except [turns.wait_for_lock]
 
 // Only sending a profile puts it on the board, so nothing else brings back someone who has left.
 claim never uses ledgers.Ledger.keep except [recording.record]

@@ -6,8 +6,8 @@ import system
 import tasks
 import server/scenarios {
   CommandResult, HostProcess, becomes_true, check_all_or_nothing, check_concurrent, main_host,
-  power_loss, read_file, read_file_bytes, remove_file, run_command, set_disk_fault, start_command,
-  write_file,
+  move_clock, power_loss, read_file, read_file_bytes, remove_file, run_command, set_disk_fault,
+  start_command, write_file,
 }
 import ./extents
 import ./model { Model, SearchId, Step, bystander_id }
@@ -1481,6 +1481,68 @@ test "a change that's suspended while it waits doesn't slow a catch-up" with sce
     usual = time_of("catch-up x")
     _ = suspend_while_waiting(["withdraw a"], waited: 500ms)
     expect time_of("catch-up y") < usual * 2
+  })
+}
+
+fn ticket_count() -> Int {
+  store_files().count((path, _) => path.contains("/waiting-room/"))
+}
+
+test "commands go in the order that they came, however long they wait and whatever the clock does"
+    with scenarios {
+  with_store(() => {
+    succeed("save x go")
+    set_disk_fault(:slow(1s))
+    holder = start_command("merge")
+    _ = tasks.sleep(200ms)
+    holder.signal(:stop)
+    move_clock(each(0s, 1h, -1h))
+    waiting = ["rename x a", "list", "rename a b", "list", "remove b"].map(arguments => {
+      _ = tasks.sleep(10ms)
+      start_command(arguments)
+    })
+
+    _ = tasks.sleep(11s)
+    set_disk_fault(:ok)
+    holder.signal(:cont)
+    for process in waiting {
+      expect process.wait_for_exit(1m) == 0
+      expect process.stderr()
+        == "waiting for the lock on standing-store/: end the run that has it\n"
+    }
+
+    expect waiting.map(process => process.stdout()).join("") == "a\tgo\tskill:go\nb\tgo\tskill:go\n"
+    expect ticket_count() == 0
+  })
+}
+
+test "the ticket of a command that was killed is cleared away, whatever the clock does"
+    with scenarios {
+  with_store(() => {
+    succeed("save x go")
+    for process in suspend_while_waiting(["status", "remove x"], waited: 500ms) {
+      process.signal(:kill)
+    }
+
+    expect ticket_count() == 2
+    write_file("standing-store/waiting-room/notes", "mine")
+    move_clock(each(0s, 1h, -1h))
+    expect time_of("save y go") < 1s and ticket_count() == 1
+    expect read_file("standing-store/waiting-room/notes") == "mine"
+  })
+}
+
+test "a reader that may not write in the waiting room still gets a turn" with scenarios {
+  with_store(() => {
+    succeed("save x go")
+    main_host().run_function(() => file_details.chmod("standing-store/waiting-room", 0o555))
+    set_disk_fault(:slow(100ms))
+    change = start_command("remove x")
+    _ = tasks.sleep(50ms)
+    reader = start_command("status")
+    _ = tasks.sleep(50ms)
+    expect ticket_count() == 0 and reader.wait_for_exit(1m) == 0 and change.wait_for_exit(1m) == 0
+    expect reader.stdout().starts_with("searches: 0\n")
   })
 }
 

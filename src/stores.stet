@@ -10,6 +10,7 @@ import system
 import ./extents
 import ./match_log
 import ./tables { Seal, Table }
+import ./turns
 
 pub type Kind = segment | ledger
 
@@ -59,7 +60,7 @@ pub Refusal is Shown {
 // manifest is never taken for an empty store.
 pub fn create(folder: Path) {
   io.make_folders(folder)
-  _lock = io.lock(whole_store(folder))
+  _lock = turns.wait_for_lock(folder, shared: false)
   names = io.list_names(folder)
   if names.has("manifest") {
     _ = load(folder)
@@ -122,37 +123,13 @@ fn lock(folder: Path, shared: Bool) -> io.Lock {
   // It takes the store's own lock, of the kind that was asked for.
   claim if succeeds {
     any io.lock(path, _, is_shared) returned _ {
-      identical(path, whole_store(folder)) and is_shared == shared
+      identical(path, turns.whole_store(folder)) and is_shared == shared
     }
   }
 
   if not io.exists("{folder}/manifest") { fail Refusal.no_store(folder.display()) }
-  if not shared {
-    io.make_folders(waiting_room(folder), durable: false)
-    give_way(folder, patience: 100ms)
-  }
-
-  _seat = take_seat(folder)
-  io.lock(whole_store(folder), shared: shared)
-}
-
-fn whole_store(folder: Path) -> Path { "{folder}/" }
-
-// The store's lock has no queue, and those who wait for it try as seldom as every 64 ms. So they
-// share a lock on this folder meanwhile, which lets a change see that they were there first.
-fn waiting_room(folder: Path) -> Path { "{folder}/waiting-room/" }
-
-// The room is missing until a change has made it, and until then there's nobody to wait for.
-fn take_seat(folder: Path) -> io.Lock? {
-  io.lock(waiting_room(folder), shared: true) catch io.Error { reason: :missing, .. } { none }
-}
-
-// Waits until nobody is waiting for the store. It gives up, since others may keep arriving, or one
-// may have been suspended.
-pub fn give_way(folder: Path, patience: Duration) {
-  _empty_room = io.lock(waiting_room(folder), wait: patience) catch io.Error { reason: :busy, .. } {
-    return
-  }
+  if not shared { turns.make_room(folder) }
+  turns.wait_for_lock(folder, shared)
 }
 
 fn load(folder: Path) -> Manifest {
