@@ -99,9 +99,10 @@ sent. Its earlier pairs stay recorded. The counts that earlier versions made sta
 names of their skills, and the board's are added to them.
 
 **Earlier versions** refuse a store once this one has made or changed it. They exit with 3 and change
-nothing, and though they say that its manifest is damaged, it isn't. To go back, restore a backup from
-before the change. A store whose renames were all made by an earlier version is still open to those
-from before `rename`, which would repeat its pairs, until this version first changes it, as `merge` does.
+nothing, and though they say that its manifest is damaged, it isn't. Going back takes a backup from
+before the change, and loses what came since. A store whose renames were all made by an earlier version
+is still open to those from before `rename`, which would repeat its pairs, until this version first
+changes it, as `merge` does.
 
 With a million made-up profiles, the ledgers took 110 MB. Recording or withdrawing one took about 12 ms,
 and so did `save`. `find` took 1 s, and `catch-up` 6 s for a search that 4,000 fit and 16 s for one that
@@ -140,10 +141,9 @@ free. The order also needs a disk that keeps a file's time to a fraction of a se
 - **waiting-room** has an empty file, a *ticket*, for each command that's waiting for a turn.
 
 Small segments and ledgers merge by themselves. Each ends with its own number, and everything is read
-through a checksum. Back up and
-restore the folder as a whole, while no command is changing it, and not by hard links. An older
-manifest that's put back may pass for a crash. The next batch then cuts the later matches off the
-log, and gives their numbers to others.
+through a checksum. Back up and restore the folder as a whole, while no command is changing it, and not
+by hard links. An older manifest that's put back may pass for a crash. The next batch then cuts the
+later matches off the log, and gives their numbers to others.
 
 If another store or copy has replaced the log, or rewritten it from some point to its end, the stamp
 is gone. `log`, `record` and `catch-up` then say that it's damaged, exit with 3, and print and add no
@@ -236,7 +236,7 @@ file is left with what a withdrawn or replaced profile said, even after a restor
 **Commits, damage and the log.** Proved:
 - A change asks for the exclusive lock before it reads the manifest, and clears away unused files
   only after any new manifest has been saved. Apart from `init`, nothing else calls for that save.
-- No command asks for the store's lock but through the function that waits its turn.
+- Only the function that waits for a turn calls `io.lock`, which is how the store's lock is taken.
 - Each manifest that's saved has this version's number, and none with a later number is accepted.
 - A table is cleared away only if the manifest doesn't have it, and its name is one that the store
   could have given by now, or would give to one of its next ten tables. Or else the file has been
@@ -248,10 +248,10 @@ file is left with what a withdrawn or replaced profile said, even after a restor
 - The function that reads a value from a file returns it only if it has the expected checksum.
 - `log` starts at a point numbered no later than `--after`, and asks for all up to the manifest's end.
 
-Only tested: that the locks are held for long enough, that waiting commands get their turn, and how soon, that
-what's acknowledged survives, and that leftovers do get cleared away. Also that every value is read
-through that function, that damage is reported, that another copy's log never has the stamp, and what
-`log` prints. That earlier versions refuse the store is tested with a copy of their manifest's layout.
+Only tested: that the locks are held for long enough, that waiting commands get their turns soon and in
+order, that what's acknowledged survives, and that leftovers do get cleared away. Also that every value
+is read through the checksum, that damage is reported, that another copy's log never has the stamp, and
+what `log` prints. That earlier versions refuse the store is tested with a copy of their manifest's layout.
 
 **Checked at run time:** checksums, that a table's keys are written in order, and that a record has
 the expected profile or number. Damage is noticed only when its part of a file is read. Another

@@ -177,8 +177,10 @@ fn Manifest.unused_number(self, name: Str) -> Size? {
   if name == file_name(kind, number) and not is_in_use { number } else { none }
 }
 
+fn Store.path_of(self, name: Str) -> Path { "{@folder}/{name}" }
+
 pub fn Store.open(self, files: [TableFile]) -> List<Table> {
-  files.map(file => tables.open("{@folder}/{file.name()}", file.seal))
+  files.map(file => tables.open(@path_of(file.name()), file.seal))
 }
 
 // Writes a new table. It's part of the store once the caller has put it in the manifest.
@@ -190,7 +192,7 @@ pub fn Store.seal(
 ) -> TableFile {
   number = @manifest.next_number
   @manifest.next_number += 1
-  seal = writer.seal("{@folder}/{file_name(kind, number)}", number)
+  seal = writer.seal(@path_of(file_name(kind, number)), number)
   TableFile { kind, number, seal, profile_count }
 }
 
@@ -240,8 +242,6 @@ fn Store.clear_stray(self, name: Str) -> Bool {
   if origin is :original { io.remove(@path_of(name), durable: false) }
   origin is not :unknown
 }
-
-fn Store.path_of(self, name: Str) -> Path { "{@folder}/{name}" }
 
 fn Store.remove_table(self, name: Str) {
   // It's a name that this store could have given to a table by now, so it's nobody else's file.

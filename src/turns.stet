@@ -102,8 +102,8 @@ fn try_lock(folder: Path, shared: Bool) -> io.Lock? {
   }
 }
 
-// Clears the ticket away if it has lapsed. So has one from the future, as the clock may be set
-// back.
+// Clears the ticket away if it has lapsed. One from the future has too, since the clock may have
+// been set back.
 fn Ticket.is_waiting(self, folder: Path) -> Bool {
   file = io.stat_no_follow(@path(folder)) else return false
   if (Clock.now() - file.modified.moment()).abs() < ticket_life { return true }
