@@ -42,7 +42,7 @@ spec fn total_count(cover: [Term], counts: Counts) -> Int { cover.sum(term => co
 
 // The lowest total count that the profiles for which the query's answer is `wanted` can be covered
 // at, by picking one part wherever all have to fit, and adding up the parts wherever any may. It's
-// none if they needn't have any term. The limit of 8 bands is the one in NOTES.md.
+// none if they needn't have any term. The limit of 8 bands is the one in README.md.
 pub spec fn rarest_total(query: Query, wanted: Bool, counts: Counts) -> Int? {
   match query {
     :skill(name) => if wanted { Int(counts.of(:skill(name))) } else { none }
