@@ -2122,6 +2122,59 @@ test "a store that a later version has changed is refused, and left as it is" wi
   })
 }
 
+test "a named store is filled from files, caught up, merged and previewed" with scenarios {
+  with_machine(() => {
+    write_file(
+      "people.jsonl",
+      """
+        \{"id": "cy", "skills": ["sql", "php"], "salary": 90000}
+        \{"id": "ada", "skills": ["SQL", "go"], "salary": 120000}
+        \{"id": "bo", "skills": ["sql"]}
+        """
+        + "\n",
+    )
+    write_file(
+      "searches.txt",
+      "pay sql and salary 90000..120000\nboth go and sql\nno-php not php\n",
+    )
+    expect output("--store jobs init") == ""
+    expect output("-s jobs record people.jsonl") == ""
+    expect output("-s jobs load searches.txt") == ""
+    expect output("-s jobs catch-up --all")
+      == "1\tada\tboth\n2\tada\tno-php\n3\tada\tpay\n4\tbo\tno-php\n5\tcy\tpay\n"
+
+    later = """
+      \{"id": "bo", "skills": ["go"]}
+      \{"id": "cy", "skills": ["go"], "salary": 90000}
+      \{"id": "di", "skills": ["go"], "salary": 100000}
+      """
+    expect output("-s jobs record", later + "\n") == "6\tcy\tno-php\n7\tdi\tno-php\n"
+    expect output("-s jobs merge") == ""
+    expect output("-s jobs list").lines() == [
+      "both\tgo and sql\tskill:sql",
+      "no-php\tnot php\teveryone",
+      "pay\tsql and salary 90000..120000\tskill:sql",
+    ]
+
+    visitors = """
+      \{"id": "eve", "skills": ["php", "sql", "go"], "salary": 120001}
+      \{"id": "ada", "skills": ["SQL", "go"], "salary": 120000}
+      """
+    expect output("-s jobs preview", visitors + "\n")
+      == "eve\tboth\nada\tboth\nada\tno-php\nada\tpay\n"
+  })
+}
+
+// `load` takes all the spaces after an id for the gap before its query, and `save` only plain ones.
+test "a refusal's column counts a query's leading no-break space in save, and not in load"
+    with scenarios {
+  with_store(() => {
+    expect run_command("save x ' \u{a0}\u{200b}-php'").stderr.ends_with("column 2 of the query\n")
+    expect run_command("load -", input: "x \u{a0}\u{200b}\u{a0}-php").stderr
+      .ends_with("column 1 of the query\n")
+  })
+}
+
 test "made-up searches and profiles are valid, repeatable, and sometimes match" with scenarios {
   with_store(() => {
     searches = output("invent searches 100")
