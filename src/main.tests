@@ -13,23 +13,55 @@ import ./extents
 import ./model { Model, SearchId, Step, bystander_id }
 import ./samples { Person }
 import ./stores
+import ./scenes/fixtures {
+  ada, ballast, bob, cy, find_everyone, first_matches, profile, record_large_profiles,
+  record_two_ledgers, some_searches,
+}
 
-fn with_machine(scene: fn()) { scenarios.run(main, autostart: false, scene) }
+pub fn with_machine(scene: fn()) { scenarios.run(main, autostart: false, scene) }
 
-fn with_store(scene: fn()) {
+pub fn with_store(scene: fn()) {
   with_machine(() => {
     succeed("init")
     scene()
   })
 }
 
-fn succeed(arguments: Str, input: Str = "") { _ = output(arguments, input) }
+pub fn succeed(arguments: Str, input: Str = "") { _ = output(arguments, input) }
 
 // Runs a command that has to succeed, and returns its output.
-fn output(arguments: Str, input: Str = "") -> Text {
+pub fn output(arguments: Str, input: Str = "") -> Text {
   outcome = run_command(arguments, input: input)
   expect outcome is CommandResult { exit_code: 0, .. }
   outcome.stdout
+}
+
+// The output's second column, which is the query in `list` and the search in `preview`.
+pub fn second_column(text: Str) -> List<Text> {
+  text.lines().filter_map(line => line.split('\t').get(1)).map(field => "{field}")
+}
+
+// Every file in the store's folder.
+pub fn store_files() -> Map<Text, List<u8>> {
+  var files = Map<Text, List<u8>>()
+  main_host().edit_disk(
+    disk => for path in disk.files.keys() {
+      if path.starts_with("standing-store/") { files[path] = disk.files[path] }
+    }
+  )
+
+  files
+}
+
+// As `cp -a` does, this leaves whatever else is in the other folder.
+pub fn copy_store(to: Str, from: Str = "standing-store") {
+  main_host().edit_disk(
+    disk => for path in disk.files.keys() {
+      if path.strip_prefix("{from}/") is some(name) {
+        disk.write_file("{to}/{name}", copy disk.files[path])
+      }
+    }
+  )
 }
 
 test "only init makes a store, and only in an empty folder" with scenarios {
@@ -219,17 +251,6 @@ test "whatever fails, searches are changed wholly or not at all" with scenarios 
   })
 }
 
-const ada = `{"id":"ada","skills":["Go","Rust"],"salary":120000}` + "\n"
-const bob = `{"id":"bob","skills":["php","sql"]}` + "\n"
-const cy = `{"id":"cy","skills":[]}` + "\n"
-
-const some_searches = """
-  either go or rust
-  no-php not php
-  paid rust and salary 100000..120000
-  web php and sql
-  """
-
 test "preview prints the searches that each profile fits" with scenarios {
   with_store(() => {
     succeed("load -", some_searches)
@@ -239,9 +260,6 @@ test "preview prints the searches that each profile fits" with scenarios {
     }
   })
 }
-
-// These match nobody. They make a segment so large that small ones aren't merged into it.
-fn ballast() -> Text { List.filled_by(30, i => "ballast-{i} cobol\n").join("") }
 
 test "a search that was replaced or removed no longer matches" with scenarios {
   with_store(() => {
@@ -267,8 +285,6 @@ test "a line that isn't a profile is reported, and the rest are matched" with sc
       == "standing: line 2: the name at column 23 isn't allowed here"
   })
 }
-
-const first_matches = "1\tada\teither\n2\tada\tno-php\n3\tada\tpaid\n4\tbob\tweb\n"
 
 test "matches are numbered, printed and kept in the log" with scenarios {
   with_store(() => {
@@ -318,22 +334,6 @@ test "whatever fails, a batch is recorded wholly or not at all, and never twice"
   })
 }
 
-fn profile(id: Str, skills: Str) -> Text {
-  "\{\"id\":\"{id}\",\"skills\":[{skills.words().map(skill => "\"{skill}\"").join(",")}]}\n"
-}
-
-// Every file in the store's folder.
-fn store_files() -> Map<Text, List<u8>> {
-  var files = Map<Text, List<u8>>()
-  main_host().edit_disk(
-    disk => for path in disk.files.keys() {
-      if path.starts_with("standing-store/") { files[path] = disk.files[path] }
-    }
-  )
-
-  files
-}
-
 test "the board has each profile that record accepts, whether or not it matched" with scenarios {
   with_store(() => {
     succeed("save x go")
@@ -356,8 +356,6 @@ test "a profile that's sent again unchanged changes no file" with scenarios {
     expect store_files() == before
   })
 }
-
-const find_everyone = "find 'go or not go'"
 
 test "find prints who fits as they are now, in the order of the ids, and changes nothing"
     with scenarios {
@@ -712,16 +710,6 @@ test "a search is filed under the term that the fewest profiles have" with scena
     expect run_command("preview", input: profile("d", "sql go")).stderr
       == "profiles: 1, candidates: 0, matches: 0\n"
   })
-}
-
-// Leaves two ledgers. In all, 4 profiles have go, 5 sql and 6 rust, but the older ledger has
-// fewest with sql, and the newer fewest with rust.
-fn record_two_ledgers() {
-  older = ["go rust", "go rust", "rust", "rust", "rust sql"] + List.filled(30, "")
-  succeed("record", List.filled_by(older.size, i => profile("old-{i}", older[i])).join(""))
-  newer = ["go sql", "go sql", "sql", "sql rust"]
-  succeed("record", List.filled_by(newer.size, i => profile("new-{i}", newer[i])).join(""))
-  expect output("status").contains("ledgers: 2\n")
 }
 
 test "a term's count is the total of every ledger's, before and after they merge" with scenarios {
@@ -1546,12 +1534,6 @@ test "a reader that may not write in the waiting room still gets a turn" with sc
   })
 }
 
-// Each of these people has so many skills as to fill a batch of the board.
-fn record_large_profiles(ids: [Text]) {
-  skills = List.filled_by(4096, i => "x{i}").join(" ")
-  succeed("record", ids.map(id => profile(id, "go {skills}")).join(""))
-}
-
 // What another command may do while `web` and `work` are being caught up, and the pairs that the
 // last person then gets.
 table Interruption | arguments: Str     | last_pairs: Str {
@@ -1819,17 +1801,6 @@ test "an old store's board starts empty, and is counted on top of its old counts
   })
 }
 
-// As `cp -a` does, this leaves whatever else is in the other folder.
-fn copy_store(to: Str, from: Str = "standing-store") {
-  main_host().edit_disk(
-    disk => for path in disk.files.keys() {
-      if path.strip_prefix("{from}/") is some(name) {
-        disk.write_file("{to}/{name}", copy disk.files[path])
-      }
-    }
-  )
-}
-
 // The names are all as long, so that two stores' records line up.
 type Applicant = ann | ben | eve
 
@@ -1976,11 +1947,6 @@ test "an old store's pairs aren't caught up again, and its searches keep their m
     expect run_command("--store slips catch-up comma curly minus").stderr
       == "profiles: 1, candidates: 2, matches: 1, new: 0\n"
   })
-}
-
-// The output's second column, which is the query in `list` and the search in `preview`.
-fn second_column(text: Str) -> List<Text> {
-  text.lines().filter_map(line => line.split('\t').get(1)).map(field => "{field}")
 }
 
 test "a search that an earlier version saved keeps its text and its meaning when it's renamed"
