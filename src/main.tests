@@ -17,6 +17,9 @@ import ./scenes/fixtures {
   ada, ballast, bob, cy, find_everyone, first_matches, profile, record_large_profiles,
   record_two_ledgers, some_searches,
 }
+import ./scenes/saved_stores {
+  saved_invisible, saved_renamed, saved_slips, saved_spaces, saved_store, unpack,
+}
 
 pub fn with_machine(scene: fn()) { scenarios.run(main, autostart: false, scene) }
 
@@ -1762,14 +1765,9 @@ test "a manifest with bytes after its end is damaged" with scenarios {
   })
 }
 
-// The first version of the program wrote these files, so don't make them again. The layouts in
-// saved/ don't cover the tables' keys, the terms' names or how a skill is spelled, and a change to
-// one of those would make an existing store miss matches or repeat them.
-const saved_store = embed "saved-store/"
-
 test "a store that an earlier version wrote still matches, counts and remembers" with scenarios {
   with_machine(() => {
-    for (name, contents) in saved_store { write_file("standing-store/{name}", contents) }
+    unpack(saved_store)
     expect output("log --after 5") == "6\tcy\tno-php\n7\tdee\tweb\n8\tada\tboth\n"
 
     everything = `{"id":"ada","skills":["go","sql","php","café crème"],"salary":129999}`
@@ -1784,7 +1782,7 @@ test "a store that an earlier version wrote still matches, counts and remembers"
 
 test "an old store's board starts empty, and is counted on top of its old counts" with scenarios {
   with_machine(() => {
-    for (name, contents) in saved_store { write_file("standing-store/{name}", contents) }
+    unpack(saved_store)
     expect output("status").contains("profiles: 4\nmatches: 8\nboard: 0\n")
     expect output(find_everyone) == "" and run_command("withdraw ada").exit_code == 1
 
@@ -1816,10 +1814,7 @@ test "whatever two copies have recorded, one's log is never taken for the other'
 ) with scenarios {
   set_time_limit(120s)
   with_store(() => {
-    if is_old_store {
-      for (name, contents) in saved_store { write_file("standing-store/{name}", contents) }
-    }
-
+    if is_old_store { unpack(saved_store) }
     succeed("save zig zig")
     succeed("record", cy)
     copy_store("trial")
@@ -1868,12 +1863,9 @@ test "a run that stays open notices that its log has been replaced" with scenari
   })
 }
 
-// The first version wrote these too. Each search but the ballast has a no-break space in it.
-const saved_spaces = embed "saved-spaces/"
-
 test "a skill that an earlier version filed with a no-break space is still found" with scenarios {
   with_machine(() => {
-    for (name, contents) in saved_spaces { write_file("standing-store/{name}", contents) }
+    unpack(saved_spaces)
     expect output("list").contains("ml\t\"machine\u{a0}learning\"\tskill:machine\u{a0}learning\n")
 
     succeed("remove gone")
@@ -1885,12 +1877,9 @@ test "a skill that an earlier version filed with a no-break space is still found
   })
 }
 
-// The second version wrote these, with skills that now need quotes and have none.
-const saved_slips = embed "saved-slips/"
-
 test "a skill that was saved without the quotes that it now needs still works" with scenarios {
   with_machine(() => {
-    for (name, contents) in saved_slips { write_file("standing-store/{name}", contents) }
+    unpack(saved_slips)
     if each(false, true) { succeed("merge") }
     expect output("list")
       == "comma\trust,go\tskill:rust,go\n"
@@ -1901,10 +1890,6 @@ test "a skill that was saved without the quotes that it now needs still works" w
       == "1\ta\tcurly\n2\ta\tminus\n3\ta\tpay\n4\tb\tcomma\n"
   })
 }
-
-// The second version wrote these too. Some skills are a keyword or nothing, but for an invisible
-// character. In `greek` and `split`, one comes between a letter and its accent.
-const saved_invisible = embed "saved-invisible/"
 
 test "a search that was saved with invisible characters ignores them" with scenarios {
   (skill, expected) = each(
@@ -1921,7 +1906,7 @@ test "a search that was saved with invisible characters ignores them" with scena
   )
 
   with_machine(() => {
-    for (name, contents) in saved_invisible { write_file("standing-store/{name}", contents) }
+    unpack(saved_invisible)
     succeed("remove gone")
     expect output("status").contains("segment-000001")
     if each(false, true) { succeed("merge") }
@@ -1935,14 +1920,14 @@ test "a search that was saved with invisible characters ignores them" with scena
 test "an old store's pairs aren't caught up again, and its searches keep their meaning"
     with scenarios {
   with_machine(() => {
-    for (name, contents) in saved_store { write_file("standing-store/{name}", contents) }
+    unpack(saved_store)
     succeed("remove paid no-php")
     expect output("record", ada + profile("eve", "go")) == ""
     succeed("load -", "paid go\nno-php not php")
     expect output(each("catch-up --all", "catch-up paid no-php"))
       == "9\teve\tno-php\n10\teve\tpaid\n"
 
-    for (name, contents) in saved_slips { write_file("slips/{name}", contents) }
+    unpack(saved_slips, folder: "slips")
     expect output("--store slips record", profile("a", "rust,go ‘php’")) == "1\ta\tcomma\n"
     expect run_command("--store slips catch-up comma curly minus").stderr
       == "profiles: 1, candidates: 2, matches: 1, new: 0\n"
@@ -1958,7 +1943,7 @@ test "a search that an earlier version saved keeps its text and its meaning when
     + profile("b", "rust,go ‘php’ and")
     + `{"id":"c","skills":["big data","machine learning","café","","\u1fb4"]}`
   with_machine(() => {
-    for (name, contents) in files { write_file("standing-store/{name}", contents) }
+    unpack(files)
     listed = output("list")
     fitting = second_column(output("preview", people))
     for line in listed.lines() {
@@ -1973,7 +1958,7 @@ test "a search that an earlier version saved keeps its text and its meaning when
 
 test "an old store's pairs aren't logged again after a rename" with scenarios {
   with_machine(() => {
-    for (name, contents) in saved_store { write_file("standing-store/{name}", contents) }
+    unpack(saved_store)
     for id in ["both", "no-php", "paid", "web"] { succeed("rename {id} new-{id}") }
     expect output("record", ada + bob) == "" and new_pairs("new-paid", ada + bob) == ""
     expect output("record", profile("eve", "php sql")) == "9\teve\tnew-web\n"
@@ -2038,10 +2023,6 @@ fn check_rows_are_known() {
   }))
 }
 
-// The last version that had no number in its manifest wrote these. Ada was logged with `a`, which
-// was then renamed to `b`.
-const saved_renamed = embed "saved-renamed/"
-
 test "any change to a store that had a rename in an earlier version keeps out those before it"
     with scenarios {
   change = each(
@@ -2055,7 +2036,7 @@ test "any change to a store that had a rename in an earlier version keeps out th
   )
 
   with_machine(() => {
-    for (name, contents) in saved_renamed { write_file("standing-store/{name}", contents) }
+    unpack(saved_renamed)
     expect output("catch-up --all") == "" and opens_before_rename()
 
     write_file("profiles", bob)
