@@ -14,8 +14,8 @@ import ./model { Model, SearchId, Step, bystander_id }
 import ./samples { Person }
 import ./stores
 import ./scenes/fixtures {
-  ada, ballast, bob, cy, find_everyone, first_matches, profile, record_large_profiles,
-  record_two_ledgers, some_searches,
+  AnyCommand, RepeatableCommand, ada, ballast, bob, cy, find_everyone, first_matches, profile,
+  record_large_profiles, record_two_ledgers, some_searches, with_busy_store,
 }
 import ./scenes/saved_stores {
   saved_invisible, saved_renamed, saved_slips, saved_spaces, saved_store, unpack,
@@ -1172,24 +1172,9 @@ test "after any failure, sending the profiles again records each pair just once"
   })
 }
 
-table Concurrent | arguments: Str {
-  save           | "save web go"
-  remove         | "remove paid"
-  rename         | "rename no-php any"
-  record         | "record profiles"
-  merge          | "merge"
-  preview        | "preview profiles"
-  list           | "list"
-  find           | "find 'not php'"
-  withdraw       | "withdraw cy"
-  catch_up_all   | "catch-up --all"
-  catch_up       | "catch-up paid web"
-  log            | "log"
-}
-
 test "two commands at once act as if one ran after the other" (
-  first: Concurrent,
-  second: Concurrent,
+  first: AnyCommand,
+  second: AnyCommand,
 ) with scenarios {
   set_time_limit(120s)
   with_store(() => {
@@ -1304,7 +1289,7 @@ test "a removal doesn't wait for the whole of a long recording" with scenarios {
 test "whenever a command starts, it gets its turn after the batch that's being recorded"
     with scenarios {
   set_time_limit(120s)
-  command = each(Concurrent.all)
+  command = each(AnyCommand.all)
   with_slow_store(() => {
     write_file("profiles", ada)
     recording = start_long_recording("p")
@@ -1373,31 +1358,10 @@ test "previews that keep overlapping don't hold off a withdrawal" with scenarios
   })
 }
 
-table Repeated | arguments: Str {
-  preview      | "preview profiles"
-  status       | "status"
-  find         | "find go"
-  init         | "init"
-  save         | "save web go"
-  record       | "record profiles"
-  catch_up     | "catch-up --all"
-  merge        | "merge"
-}
-
-// A store in which each Concurrent command has something to do.
-fn with_busy_store(scene: fn()) {
-  with_store(() => {
-    succeed("load -", some_searches)
-    succeed("record", cy)
-    write_file("profiles", ada)
-    scene()
-  })
-}
-
 test "beside loops of any short commands, each command waits for a round or two of them at most" (
-  first: Repeated,
-  second: Repeated,
-  newcomer: Concurrent,
+  first: RepeatableCommand,
+  second: RepeatableCommand,
+  newcomer: AnyCommand,
 ) with scenarios {
   set_time_limit(120s)
   with_busy_store(() => {
@@ -1440,8 +1404,8 @@ test "a status that's suspended while it waits doesn't slow a recording" with sc
 }
 
 test "whichever commands are suspended while they wait, the others go on, and they finish later" (
-  first: Concurrent,
-  second: Repeated,
+  first: AnyCommand,
+  second: RepeatableCommand,
   waited_ms: u8,
 ) with scenarios {
   set_time_limit(120s)
@@ -2058,8 +2022,8 @@ test "a store that a later version has changed is refused, and left as it is" wi
     write_file("standing-store/manifest", frame)
 
     before = store_files()
-    for arguments in Concurrent.all.map(command => command.arguments) + ["init"] {
-      expect run_command(arguments) == CommandResult {
+    for command in AnyCommand.all {
+      expect run_command(command.arguments) == CommandResult {
         exit_code: 3,
         stderr: "standing: the store in standing-store needs a later version of standing\n",
       }

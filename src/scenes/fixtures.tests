@@ -1,5 +1,6 @@
 // The profiles, searches and stores that the tests of several subjects start from.
-import /src/main { output, succeed }
+import server/scenarios { write_file }
+import /src/main { output, succeed, with_store }
 
 pub const ada = `{"id":"ada","skills":["Go","Rust"],"salary":120000}` + "\n"
 pub const bob = `{"id":"bob","skills":["php","sql"]}` + "\n"
@@ -39,4 +40,35 @@ pub fn record_two_ledgers() {
 pub fn record_large_profiles(ids: [Text]) {
   skills = List.filled_by(4096, i => "x{i}").join(" ")
   succeed("record", ids.map(id => profile(id, "go {skills}")).join(""))
+}
+
+// A use of each command that opens a store. One that `can_repeat` succeeds every time in a busy
+// store, whatever the others have done to it.
+pub table AnyCommand | arguments: Str      | can_repeat: Bool {
+  init               | "init"              | true
+  save               | "save web go"       | true
+  remove             | "remove paid"       | false
+  rename             | "rename no-php any" | false
+  list               | "list"              | true
+  record             | "record profiles"   | true
+  preview            | "preview profiles"  | true
+  find               | "find 'not php'"    | true
+  catch_up_all       | "catch-up --all"    | true
+  catch_up           | "catch-up paid web" | false
+  withdraw           | "withdraw cy"       | false
+  log                | "log"               | true
+  merge              | "merge"             | true
+  status             | "status"            | true
+}
+
+pub type RepeatableCommand = AnyCommand where it.can_repeat
+
+// A store in which each of those has something to do.
+pub fn with_busy_store(scene: fn()) {
+  with_store(() => {
+    succeed("load -", some_searches)
+    succeed("record", cy)
+    write_file("profiles", ada)
+    scene()
+  })
 }
