@@ -39,6 +39,14 @@ pub fn output(arguments: Str, input: Str = "") -> Text {
   outcome.stdout
 }
 
+// Starts a `record` whose input stays open, and waits for its answer to the first profile.
+pub fn start_open_record(profile_line: Str, answer: Str) -> HostProcess {
+  process = start_command("record")
+  process.type_text(profile_line)
+  expect becomes_true(1s, () => process.stdout() == answer)
+  process
+}
+
 // The output's second column, which is the query in `list` and the search in `preview`.
 pub fn second_column(text: Str) -> List<Text> {
   text.lines().filter_map(line => line.split('\t').get(1)).map(field => "{field}")
@@ -1572,9 +1580,7 @@ test "a run that stays open answers each profile, and follows changes to the sea
     with scenarios {
   with_store(() => {
     succeed("save old go")
-    process = start_command("record")
-    process.type_text(ada)
-    expect becomes_true(1s, () => process.stdout() == "1\tada\told\n")
+    process = start_open_record(ada, answer: "1\tada\told\n")
 
     succeed("save new php")
     succeed("remove old")
@@ -1589,9 +1595,7 @@ test "a run that stays open answers each profile, and follows changes to the sea
 test "a run that stays open follows a change that leaves the oldest segment alone" with scenarios {
   with_store(() => {
     succeed("load -", ballast() + "old go")
-    process = start_command("record")
-    process.type_text(ada)
-    expect becomes_true(1s, () => process.stdout() == "1\tada\told\n")
+    process = start_open_record(ada, answer: "1\tada\told\n")
 
     succeed("save new php")
     succeed("remove old")
@@ -1607,9 +1611,7 @@ test "a run that stays open follows a change that leaves the oldest segment alon
 test "a run that stays open follows a rename, and repeats no pair" with scenarios {
   with_store(() => {
     succeed("load -", each("", ballast()) + "old go")
-    process = start_command("record")
-    process.type_text(ada)
-    expect becomes_true(1s, () => process.stdout() == "1\tada\told\n")
+    process = start_open_record(ada, answer: "1\tada\told\n")
 
     succeed("rename old new")
     process.type_text(ada + profile("dee", "go"))
@@ -1622,9 +1624,7 @@ test "a run that stays open follows what others do to the ledgers" with scenario
   with_store(() => {
     record_two_ledgers()
     succeed("save x zig")
-    process = start_command("record")
-    process.type_text(profile("a", "zig"))
-    expect becomes_true(1s, () => process.stdout() == "1\ta\tx\n")
+    process = start_open_record(profile("a", "zig"), answer: "1\ta\tx\n")
 
     succeed("withdraw a")
     succeed("record", profile("b", "zig"))
@@ -1641,9 +1641,7 @@ test "a run that's under way brings back someone who withdrew before it got to t
   with_store(() => {
     succeed("record", ada)
     succeed("save x 'go or php'")
-    process = start_command("record")
-    process.type_text(bob)
-    expect becomes_true(1s, () => process.stdout() == "1\tbob\tx\n")
+    process = start_open_record(bob, answer: "1\tbob\tx\n")
 
     succeed("withdraw ada")
     process.type_text(ada)
@@ -1817,9 +1815,7 @@ test "a run that stays open notices that its log has been replaced" with scenari
     succeed("save zig zig")
     copy_store("trial")
     record_each("trial", [:eve])
-    process = start_command("record")
-    process.type_text(profile("ann", "zig"))
-    expect becomes_true(1s, () => process.stdout() == "1\tann\tzig\n")
+    process = start_open_record(profile("ann", "zig"), answer: "1\tann\tzig\n")
 
     write_file("standing-store/matches", read_file_bytes("trial/matches") else panic("it has one"))
     process.type_text(profile("ben", "zig"))

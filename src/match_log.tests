@@ -1,4 +1,5 @@
 import system { FakeDisk }
+import ./disk_use { bytes_read }
 
 with Fs, Disk, FileInfo, FileControl = FakeDisk.new()
 
@@ -110,10 +111,6 @@ test "a log that's another's from any byte on gives no match, and takes none" {
     expect add_records(state, ["c"]) fails extents.Damaged { .. }
     expect shown == 0 and io.read("store/matches") == mixed
   }
-}
-
-fn bytes_read() -> Int {
-  Disk.read_at.calls.sum(call => if call.result is some(:ok(count)) { count } else { 0 })
 }
 
 test "it takes few bytes to find that a long log is another's" {

@@ -1,4 +1,5 @@
 import system { FakeDisk }
+import ./disk_use { bytes_read }
 
 with Fs, Disk, FileInfo, FileControl = FakeDisk.new()
 
@@ -87,10 +88,6 @@ test "a table is known by its label, and without that by a block or by its direc
 
 data Padding { bytes: List<u8> }
 Padding is Bytes
-
-fn bytes_read() -> Int {
-  Disk.read_at.calls.sum(call => if call.result is some(:ok(count)) { count } else { 0 })
-}
 
 type Letter = a | b | c | d | e | f | g | h
 
