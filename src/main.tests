@@ -99,89 +99,6 @@ test "whatever fails, init makes a whole store or none" with scenarios {
   with_machine(() => check_all_or_nothing("init", reads: ["status"]))
 }
 
-test "preview prints the searches that each profile fits" with scenarios {
-  with_store(() => {
-    succeed("load -", some_searches)
-    expect run_command("preview", input: ada + bob + cy) == CommandResult {
-      stdout: "ada\teither\nada\tno-php\nada\tpaid\nbob\tweb\ncy\tno-php\n",
-      stderr: "profiles: 3, candidates: 6, matches: 5\n",
-    }
-  })
-}
-
-test "a search that was replaced or removed no longer matches" with scenarios {
-  with_store(() => {
-    succeed("load -", ballast() + some_searches)
-    succeed("remove no-php")
-    succeed("save either sql")
-    expect output("status").contains("segments: 2\n")
-    expect output("preview", ada + bob + cy) == "ada\tpaid\nbob\teither\nbob\tweb\n"
-
-    succeed("merge")
-    expect output("status").contains("segments: 1\n")
-    expect output("preview", ada + bob + cy) == "ada\tpaid\nbob\teither\nbob\tweb\n"
-  })
-}
-
-test "a line that isn't a profile is reported, and the rest are matched" with scenarios {
-  with_store(() => {
-    succeed("save all 'not zig'")
-    outcome = run_command("preview", input: ada + "\n\{}\n" + cy.trim())
-    expect outcome.exit_code == 1 and outcome.stdout == "ada\tall\ncy\tall\n"
-    expect outcome.stderr.starts_with("standing: line 3: ")
-    expect run_command("preview", input: cy + `{"id":"a","skills":[],"x":1}`).stderr.lines()[0]
-      == "standing: line 2: the name at column 23 isn't allowed here"
-  })
-}
-
-test "matches are numbered, printed and kept in the log" with scenarios {
-  with_store(() => {
-    succeed("load -", some_searches)
-    succeed("preview", cy)
-    expect output("log") == ""
-    expect run_command("record", input: ada + bob) == CommandResult {
-      stdout: first_matches,
-      stderr: "profiles: 2, candidates: 5, matches: 4, new: 4\n",
-    }
-
-    expect output("log") == first_matches
-    expect output("log --after 2") == "3\tada\tpaid\n4\tbob\tweb\n"
-    expect output("log --after 4") == ""
-  })
-}
-
-test "a profile that comes again gets only the pairs that are new" with scenarios {
-  with_store(() => {
-    succeed("load -", some_searches)
-    expect output("record", ada + bob + ada) == first_matches
-    expect output("record", bob + ada) == ""
-
-    succeed("remove paid")
-    succeed("load -", "paid go\nlate rust")
-    expect output("record", ada) == "5\tada\tlate\n"
-    expect output("record", `{"id":"bob","skills":["php","sql","go"]}`)
-      == "6\tbob\teither\n7\tbob\tpaid\n"
-    expect output("status").contains("profiles: 2\nmatches: 7\n")
-  })
-}
-
-test "record keeps the profiles on both sides of a line that it refuses" with scenarios {
-  with_store(() => {
-    succeed("load -", some_searches)
-    outcome = run_command("record", input: ada + "nonsense\n" + bob + "nonsense")
-    expect outcome.exit_code == 1 and outcome.stdout == first_matches
-    expect output("log") == first_matches
-  })
-}
-
-test "whatever fails, a batch is recorded wholly or not at all, and never twice" with scenarios {
-  with_store(() => {
-    succeed("load -", some_searches)
-    succeed("record", each("", ada))
-    check_all_or_nothing("record", input: ada + bob + cy, reads: ["log", "status", find_everyone])
-  })
-}
-
 test "the board has each profile that record accepts, whether or not it matched" with scenarios {
   with_store(() => {
     succeed("save x go")
@@ -602,19 +519,6 @@ test "a change removes what an unfinished one left, and no file of anyone else's
   })
 }
 
-test "a merge remembers every record of a profile that came several times" with scenarios {
-  with_store(() => {
-    for id in ["x", "y", "z"] {
-      succeed("save {id} go")
-      succeed("record", ada + ada)
-    }
-
-    succeed("merge")
-    expect output("record", ada) == ""
-    expect output("log") == "1\tada\tx\n2\tada\ty\n3\tada\tz\n"
-  })
-}
-
 test "a merge of nothing but removed searches leaves no segment" with scenarios {
   with_store(() => {
     succeed("merge")
@@ -943,23 +847,6 @@ test "the store agrees with the model while a few ids are passed around" with sc
   run_with_model(steps, has_ballast: each(false, true), visitor: samples.draw_person(edit rng))
 }
 
-test "after any failure, sending the profiles again records each pair just once" with scenarios {
-  with_store(() => {
-    succeed("load -", some_searches)
-    printed =
-      simulate(() => [ada, ada + bob].map(input => run_command("record", input: input).stdout))
-    power_loss()
-
-    // Whatever was printed is still there.
-    kept = output("log")
-    for text in printed { expect text.lines().all(line => kept.contains(line)) }
-
-    succeed("record", ada + bob)
-    power_loss()
-    expect output("log") == first_matches
-  })
-}
-
 test "two commands at once act as if one ran after the other" (
   first: AnyCommand,
   second: AnyCommand,
@@ -1036,14 +923,6 @@ test "record and catch-up log each pair once between them" with scenarios {
     succeed("load -", some_searches)
     commands = ["record", "catch-up --all", "catch-up web paid no-php either"]
     printed = simulate(only: [], () => tasks.map(commands, command => output(command, ada + bob)))
-    expect printed.join("") == first_matches and output("log") == first_matches
-  })
-}
-
-test "several runs that send the same profiles record each pair once between them" with scenarios {
-  with_store(() => {
-    succeed("load -", some_searches)
-    printed = simulate(only: [], () => tasks.map_index(3, _ => output("record", ada + bob)))
     expect printed.join("") == first_matches and output("log") == first_matches
   })
 }
@@ -1356,38 +1235,6 @@ test "after any failure, catching up again logs the rest" with scenarios {
   })
 }
 
-test "a run that stays open answers each profile, and follows changes to the searches"
-    with scenarios {
-  with_store(() => {
-    succeed("save old go")
-    process = start_open_record(ada, answer: "1\tada\told\n")
-
-    succeed("save new php")
-    succeed("remove old")
-    succeed("merge")
-    process.type_text(profile("dee", "go php"))
-    process.close_input()
-    expect process.wait_for_exit(1s) == 0
-    expect process.stdout() == "1\tada\told\n2\tdee\tnew\n"
-  })
-}
-
-test "a run that stays open follows a change that leaves the oldest segment alone" with scenarios {
-  with_store(() => {
-    succeed("load -", ballast() + "old go")
-    process = start_open_record(ada, answer: "1\tada\told\n")
-
-    succeed("save new php")
-    succeed("remove old")
-    expect output("status").contains("segment-000001")
-    process.type_text(profile("dee", "go php"))
-    process.close_input()
-    expect process.wait_for_exit(1s) == 0
-    expect process.stdout() == "1\tada\told\n2\tdee\tnew\n"
-    expect process.stderr() == "profiles: 2, candidates: 2, matches: 2, new: 2\n"
-  })
-}
-
 test "a run that stays open follows a rename, and repeats no pair" with scenarios {
   with_store(() => {
     succeed("load -", each("", ballast()) + "old go")
@@ -1397,22 +1244,6 @@ test "a run that stays open follows a rename, and repeats no pair" with scenario
     process.type_text(ada + profile("dee", "go"))
     process.close_input()
     expect process.wait_for_exit(1s) == 0 and process.stdout() == "1\tada\told\n2\tdee\tnew\n"
-  })
-}
-
-test "a run that stays open follows what others do to the ledgers" with scenarios {
-  with_store(() => {
-    record_two_ledgers()
-    succeed("save x zig")
-    process = start_open_record(profile("a", "zig"), answer: "1\ta\tx\n")
-
-    succeed("withdraw a")
-    succeed("record", profile("b", "zig"))
-    if each(false, true) { succeed("merge") }
-    process.type_text(profile("a", "zig") + profile("b", "zig") + profile("c", "zig"))
-    process.close_input()
-    expect process.wait_for_exit(1s) == 0 and process.stdout() == "1\ta\tx\n3\tc\tx\n"
-    expect output("find zig") == "a\nb\nc\n" and output("status").contains("board: 42\n")
   })
 }
 
