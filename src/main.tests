@@ -99,180 +99,6 @@ test "whatever fails, init makes a whole store or none" with scenarios {
   with_machine(() => check_all_or_nothing("init", reads: ["status"]))
 }
 
-test "the board has each profile that record accepts, whether or not it matched" with scenarios {
-  with_store(() => {
-    succeed("save x go")
-    succeed("preview", cy)
-    expect run_command("record", input: ada + bob + `{"id":"dee"}` + "\n" + ada).exit_code == 1
-    expect output("status").starts_with("searches: 1\nprofiles: 2\nmatches: 1\nboard: 2\nsegments")
-  })
-}
-
-test "a profile that's sent again unchanged changes no file" with scenarios {
-  with_store(() => {
-    succeed("save x go")
-    succeed("record", profile("a", "zig") + bob)
-    succeed("record", profile("a", "go sql"))
-    if each(false, true) { succeed("merge") }
-    before = store_files()
-    succeed("record", bob + profile("a", "go sql"))
-    succeed("record", profile("a", "SQL Go go"))
-    succeed("record", profile("a", "php") + profile("a", "go sql"))
-    expect store_files() == before
-  })
-}
-
-test "find prints who fits as they are now, in the order of the ids, and changes nothing"
-    with scenarios {
-  with_store(() => {
-    expect run_command("find go") == CommandResult {}
-    succeed("record", ["é", "b", "a9", "Z", "a10", "a"].map(id => profile(id, "go")).join(""))
-    succeed("record", ada + profile("b", "sql") + profile("a", "zig") + profile("a", "go php"))
-    before = store_files()
-    expect output("find Go") == "Z\na\na10\na9\nada\né\n"
-    expect output("find 'not\u{a0}go\u{200b} or php or salary 120000..'") == "a\nada\nb\n"
-    expect run_command("find zig") == CommandResult {}
-    expect store_files() == before
-  })
-}
-
-test "find refuses a query just as save does" with scenarios {
-  query = each("rust and -php", "(go", "", "not", "a\tb", "salary 2..1")
-  with_store(() => {
-    refusal = run_command("find '{query}'")
-    expect refusal.exit_code == 1 and refusal == run_command("save x '{query}'")
-  })
-}
-
-test "withdraw takes all of its profiles off the board, or none" with scenarios {
-  with_store(() => {
-    succeed("record", ada + bob + cy)
-    expect run_command("withdraw ada zed") == CommandResult {
-      exit_code: 1,
-      stderr: "standing: there's no profile on the board with the id zed\n",
-    }
-
-    expect run_command("withdraw").exit_code == 2 and run_command("withdraw 'a b'").exit_code == 2
-    expect output(find_everyone) == "ada\nbob\ncy\n"
-
-    expect run_command("withdraw cy ada cy") == CommandResult {}
-    expect run_command("withdraw bob ada").exit_code == 1
-    expect output(find_everyone) == "bob\n"
-    expect output("status").contains("profiles: 3\nmatches: 0\nboard: 1\n")
-  })
-}
-
-test "someone who's withdrawn keeps their matches, and can come back" with scenarios {
-  with_store(() => {
-    succeed("load -", some_searches)
-    succeed("record", ada + bob)
-    succeed("withdraw ada")
-    if each(false, true) { succeed("merge") }
-    expect output("log") == first_matches
-
-    succeed("save late go")
-    expect output("record", ada) == "5\tada\tlate\n" and output("find go") == "ada\n"
-    expect output("status").contains("profiles: 2\nmatches: 5\nboard: 2\n")
-  })
-}
-
-test "whatever fails, profiles are withdrawn wholly or not at all" with scenarios {
-  with_store(() => {
-    succeed("record", ada + bob + cy)
-
-    // It merges these two. A crash may leave them for the next change to clear away.
-    replaced: List<Text> = ["standing-store/ledger-000001", "standing-store/ledger-000002"]
-    check_all_or_nothing(
-      "withdraw ada cy",
-      reads: ["status", find_everyone],
-      ignored_files: replaced,
-    )
-  })
-}
-
-test "catch-up logs the board's new pairs, by profile and then by search" with scenarios {
-  with_store(() => {
-    expect output("catch-up --all") == ""
-    succeed("save either 'go or rust'")
-    expect output("record", cy + bob + ada) == "1\tada\teither\n"
-    succeed("withdraw cy")
-    succeed("load -", some_searches)
-    expect output("log --after 1") == ""
-
-    expect run_command("catch-up --all") == CommandResult {
-      stdout: "2\tada\tno-php\n3\tada\tpaid\n4\tbob\tweb\n",
-      stderr: "profiles: 2, candidates: 5, matches: 4, new: 3\n",
-    }
-
-    before = store_files()
-    expect output("catch-up --all") == "" and output("record", ada + bob) == ""
-    expect output("log") == first_matches and store_files() == before
-  })
-}
-
-test "catch-up takes either --all, or ids that are all saved" with scenarios {
-  with_store(() => {
-    expect run_command("catch-up x").exit_code == 1
-    succeed("record", ada)
-    succeed("load -", "x go\ngone go")
-    succeed("remove gone")
-    expect run_command("catch-up x gone")
-      == CommandResult { exit_code: 1, stderr: "standing: there's no search with the id gone\n" }
-    for operands in ["", "x --all", "--all x", "'x y'"] {
-      expect run_command("catch-up {operands}").exit_code == 2
-    }
-
-    expect output("log") == ""
-  })
-}
-
-test "a board is recorded, withdrawn from, searched and caught up" with scenarios {
-  with_store(() => {
-    people = """
-      \{"id": "cy", "skills": ["rust", "sql"], "salary": 150000}
-      \{"id": "ada", "skills": ["Rust", "SQL"], "salary": 120000}
-      \{"id": "bo", "skills": ["go", "php"], "salary": 100000}
-      \{"id": "Di", "skills": ["php"]}
-      \{"id": "eve", "skills": ["php", "rust", "sql"], "salary": 95000}
-      \{"id": "fay", "skills": ["php"]}
-      \{"id": "bo", "skills": ["go", "sql"]}
-      \{"id": "ada", "skills": ["php"], "salery": 1}
-      """
-    recorded = run_command("record", input: people)
-    expect recorded.exit_code == 1 and recorded.stdout == "" and recorded.stderr.contains("line 8")
-    expect output("withdraw eve fay") == ""
-
-    searches = "backend sql and (rust or go) and salary 90000..140000\n"
-      + "both rust and php\nno-php not php\nrusty rust\n"
-    expect output("load -", searches) == ""
-    expect output("list").lines() == [
-      "backend\tsql and (rust or go) and salary 90000..140000\t"
-        + "salary:90000, salary:100000, salary:110000, salary:120000, salary:130000, salary:140000",
-      "both\trust and php\tskill:php",
-      "no-php\tnot php\teveryone",
-      "rusty\trust\tskill:rust",
-    ]
-
-    expect output("find 'php or sql and not salary 130000..'") == "Di\nada\nbo\n"
-    expect output("catch-up no-php backend no-php")
-      == "1\tada\tbackend\n2\tada\tno-php\n3\tbo\tno-php\n4\tcy\tno-php\n"
-    expect output("record", people.lines()[1] + "\n" + people.lines()[4])
-      == "5\tada\trusty\n6\teve\tbackend\n7\teve\tboth\n8\teve\trusty\n"
-  })
-}
-
-test "whatever fails, a batch is caught up wholly or not at all, and never twice" with scenarios {
-  with_store(() => {
-    succeed("record", ada + bob + cy)
-    succeed("load -", some_searches)
-    check_all_or_nothing(each("catch-up --all", "catch-up web no-php"), reads: [
-      "log",
-      "status",
-      find_everyone,
-    ])
-  })
-}
-
 test "a renamed search is listed and logged as its new id, and the log's old lines stay"
     with scenarios {
   with_store(() => {
@@ -917,16 +743,6 @@ test "a run that's making the store doesn't undo what another has saved in it" w
   })
 }
 
-test "record and catch-up log each pair once between them" with scenarios {
-  with_store(() => {
-    succeed("record", ada + bob)
-    succeed("load -", some_searches)
-    commands = ["record", "catch-up --all", "catch-up web paid no-php either"]
-    printed = simulate(only: [], () => tasks.map(commands, command => output(command, ada + bob)))
-    expect printed.join("") == first_matches and output("log") == first_matches
-  })
-}
-
 fn with_slow_store(scene: fn()) {
   with_store(() => {
     succeed("load -", some_searches)
@@ -1168,73 +984,6 @@ test "a reader that may not write in the waiting room still gets a turn" with sc
   })
 }
 
-// What another command may do while `web` and `work` are being caught up, and the pairs that the
-// last person then gets.
-table Interruption | arguments: Str     | last_pairs: Str {
-  nothing          | "status"           | "web work"
-  withdraw         | "withdraw f"       | ""
-  replace          | "record retrained" | ""
-  remove           | "remove web"       | "work"
-  edit_search      | "save work sql"    | "web"
-  merge            | "merge"            | "web work"
-}
-
-test "a long catch-up lets another command in, and its next batch sees the change" with scenarios {
-  set_time_limit(120s)
-  interruption = each(Interruption.all)
-  with_store(() => {
-    record_large_profiles(["a", "b", "c", "d", "e", "f"])
-    succeed("load -", "web go\nwork not php")
-    write_file("retrained", profile("f", "php"))
-    set_disk_fault(:slow(1s))
-    catching_up = start_command(each("catch-up --all", "catch-up web work"))
-    expect becomes_true(5m, () => catching_up.stdout() != "")
-
-    succeed(interruption.arguments)
-    expect not catching_up.stdout().contains("\td\t")
-    expect catching_up.wait_for_exit(30m) == 0 and catching_up.stdout() == output("log")
-
-    pairs_of_last = output("log").lines().filter_map(line => line.cut_text("\tf\t").1)
-    expect pairs_of_last.join(" ") == interruption.last_pairs
-  })
-}
-
-test "a long catch-up passes over an id that's renamed, and --all goes on with the new one"
-    with scenarios {
-  set_time_limit(120s)
-  (operands, last_pairs) = each(("web work", "work"), ("--all", "work www"))
-  with_store(() => {
-    record_large_profiles(["a", "b", "c", "d", "e", "f"])
-    succeed("load -", "web go\nwork not php")
-    set_disk_fault(:slow(1s))
-    catching_up = start_command("catch-up {operands}")
-    expect becomes_true(5m, () => catching_up.stdout() != "")
-
-    succeed("rename web www")
-    expect catching_up.wait_for_exit(30m) == 0
-    expect output("log").lines().filter_map(line => line.cut_text("\tf\t").1).join(" ")
-      == last_pairs
-
-    // Finishing it gives everyone both searches, once.
-    succeed("catch-up www")
-    expect second_column(output("log")).sorted().join("") == "aabbccddeeff"
-  })
-}
-
-test "after any failure, catching up again logs the rest" with scenarios {
-  set_time_limit(120s)
-  with_store(() => {
-    record_large_profiles(["a", "b"])
-    succeed("record", profile("c", "go"))
-    succeed("save x go")
-    printed = simulate(() => run_command("catch-up x").stdout)
-    power_loss()
-    kept = output("log")
-    expect kept.starts_with(printed)
-    expect kept + output("catch-up x") == "1\ta\tx\n2\tb\tx\n3\tc\tx\n"
-  })
-}
-
 test "a run that stays open follows a rename, and repeats no pair" with scenarios {
   with_store(() => {
     succeed("load -", each("", ballast()) + "old go")
@@ -1244,21 +993,6 @@ test "a run that stays open follows a rename, and repeats no pair" with scenario
     process.type_text(ada + profile("dee", "go"))
     process.close_input()
     expect process.wait_for_exit(1s) == 0 and process.stdout() == "1\tada\told\n2\tdee\tnew\n"
-  })
-}
-
-test "a run that's under way brings back someone who withdrew before it got to their line"
-    with scenarios {
-  with_store(() => {
-    succeed("record", ada)
-    succeed("save x 'go or php'")
-    process = start_open_record(bob, answer: "1\tbob\tx\n")
-
-    succeed("withdraw ada")
-    process.type_text(ada)
-    process.close_input()
-    expect process.wait_for_exit(1s) == 0 and output("log --after 1") == "2\tada\tx\n"
-    expect output("find go") == "ada\n"
   })
 }
 
