@@ -57,8 +57,8 @@ LogOptions is cli.Cli { after as "--after NUMBER" }
 claim never uses stores.save except [stores.create, stores.change]
 
 claim never uses io.remove except [
-  stores.Store.remove_table,
-  stores.Store.clear_stray,
+  stores.Store.remove_leftover_table,
+  stores.Store.remove_strays,
   turns.Ticket.discard,
 ]
 

@@ -2,6 +2,8 @@
 //
 // The manifest says what the store holds. A change writes and syncs whatever else it needs, and
 // then replaces the manifest, so a crash leaves all of the change or none of it.
+part clearing
+
 import bytes { Bytes }
 import file_changes
 import file_trees
@@ -90,13 +92,13 @@ pub fn change<R, E>(
   claim before save(_, _) { load returned _ }
 
   // Files are removed only by a manifest that's durable, and there's no success without that.
-  claim before Store.remove_unused_files(store) {
+  claim before Store.remove_leftovers(store) {
     (any load(_) returned loaded { loaded == store.manifest })
       or any save(_, saved) returned _ { saved == store.manifest }
   }
 
-  claim if succeeds { Store.remove_unused_files called }
-  claim if succeeds and must_erase { Store.erase_unused_files returned _ }
+  claim if succeeds { Store.remove_leftovers called }
+  claim if succeeds and must_erase { Store.erase_leftovers_and_strays returned _ }
 
   _lock = lock(folder, shared: false)
   before = load(folder)
@@ -108,12 +110,10 @@ pub fn change<R, E>(
   }
 
   if must_erase {
-    store.erase_unused_files()
+    store.erase_leftovers_and_strays()
   } else {
     // The change has been made, so this can't fail it. The next change will try again.
-    store.remove_unused_files() catch e {
-      Log.line("standing: couldn't remove an unused file: {e}")
-    }
+    store.remove_leftovers() catch e { Log.line("standing: couldn't remove an unused file: {e}") }
   }
 
   outcome
@@ -165,18 +165,6 @@ fn file_name(kind: Kind, number: Size) -> Text { "{kind.name}-{number.zero_pad(6
 
 pub fn TableFile.name(self) -> Text { file_name(@kind, @number) }
 
-// A change that didn't finish has sealed fewer tables than this.
-const unfinished_tables = 10
-
-// Returns the number in a name that's spelled as a table's, unless the store is using that table.
-fn Manifest.unused_number(self, name: Str) -> Size? {
-  (word, digits) = name.cut('-')
-  kind = try Kind.from_name(word)
-  number = try Size.of(try (try digits).parse_digits(10))
-  is_in_use = (@segments + @ledgers).any(file => file.name() == name)
-  if name == file_name(kind, number) and not is_in_use { number } else { none }
-}
-
 fn Store.path_of(self, name: Str) -> Path { "{@folder}/{name}" }
 
 pub fn Store.open(self, files: [TableFile]) -> List<Table> {
@@ -194,65 +182,4 @@ pub fn Store.seal(
   @manifest.next_number += 1
   seal = writer.seal(@path_of(file_name(kind, number)), number)
   TableFile { kind, number, seal, profile_count }
-}
-
-// Removes the tables that a merge has replaced, and whatever an unfinished change left behind.
-fn Store.remove_unused_files(self) {
-  for name in io.list_names(@folder) {
-    number = @manifest.unused_number(name) else continue
-    if number < @manifest.next_number + unfinished_tables { @remove_table(name) }
-  }
-
-  _ = file_changes.remove_temps(@folder)
-}
-
-// Without the sync, a power cut could bring back a ledger that has a withdrawn profile.
-fn Store.erase_unused_files(self) {
-  claim before io.sync(_) { Store.remove_unused_files returned _ }
-  claim if succeeds { io.sync returned _ }
-
-  @remove_unused_files()
-  var doubtful = List<Text>()
-  for name in io.list_names(@folder) {
-    if not @clear_stray(name) { doubtful.push(name) }
-  }
-
-  io.sync(@folder)
-  if not doubtful.is_empty() { fail Refusal.not_erased(@folder.display(), doubtful) }
-}
-
-// A backup that's copied over the folder leaves the later tables there, whose numbers can be any
-// way ahead of its manifest. Their names may as well be someone else's, so this goes by what they
-// hold. Returns false if the file is left, though the store may have written it.
-fn Store.clear_stray(self, name: Str) -> Bool {
-  // It only removes a table that was sealed under this very name, and that's no longer needed.
-  claim before io.remove(path, _) {
-    identical(path, @path_of(name))
-      and (every file in @manifest.segments + @manifest.ledgers { name != file.name() })
-      and any tables.origin_of(examined, number) returned :original {
-        identical(examined, path) and any kind: Kind { name == file_name(kind, number) }
-      }
-  }
-
-  // `remove_temps` passes over one that it may not open.
-  if name.starts_with(".ledger-") and file_trees.is_unfinished(name) { return false }
-
-  number = @manifest.unused_number(name) else return true
-  origin = tables.origin_of(@path_of(name), number)
-  if origin is :original { io.remove(@path_of(name), durable: false) }
-  origin is not :unknown
-}
-
-fn Store.remove_table(self, name: Str) {
-  // It's a name that this store could have given to a table by now, so it's nobody else's file.
-  proved require any kind: Kind {
-    any number: Size {
-      name == file_name(kind, number) and number < @manifest.next_number + unfinished_tables
-    }
-  }
-
-  // The store no longer needs it.
-  proved require every file in @manifest.segments + @manifest.ledgers { name != file.name() }
-
-  io.remove(@path_of(name), durable: false)
 }

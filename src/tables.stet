@@ -96,11 +96,15 @@ pub type Origin =
   | unknown   // It has parts of a table, but no sound label.
   | other     // It's no table, or a copy of one that has another number.
 
-// Near the start of each block and of the directory, these bytes name the fields of an Entry or a
-// BlockStart. Neither can be part of a UTF-8 text.
+// These tell a table that has no sound label from a file that's no table. std/bytes starts a list
+// of records with the number of their fields and a two-byte hash of each field's name. So the first
+// is in every block, and the second in the directory. Neither can be part of a UTF-8 text.
+//
+// Adding, dropping or renaming a field of Entry or BlockStart changes those bytes. Then add the new
+// ones, and keep these for the tables that are already written.
 const traces: List<List<u8>> = [
-  [0x02, 0x94, 0x91, 0x79, 0xa0],
-  [0x03, 0x79, 0xa0, 0x45, 0xdd, 0x64, 0xfa],
+  [0x02, 0x94, 0x91, 0x79, 0xa0],              // Entry: value, key
+  [0x03, 0x79, 0xa0, 0x45, 0xdd, 0x64, 0xfa],  // BlockStart: key, position, extent
 ]
 
 pub fn origin_of(path: Path, number: Size) -> Origin {

@@ -86,6 +86,14 @@ test "a table is known by its label, and without that by a block or by its direc
   expect origin_of("t", 1) == :other
 }
 
+fn trace_of(fields: [Text]) -> List<u8> {
+  var trace: List<u8> = [u8(fields.size)]
+  for number in fields.map(field => bytes.number_of_name(field)).sorted() { trace.put_le16(number) }
+  trace
+}
+
+expect traces == [trace_of(["key", "value"]), trace_of(["key", "position", "extent"])]
+
 data Padding { bytes: List<u8> }
 Padding is Bytes
 
