@@ -1,5 +1,5 @@
 // Ledgers are the sealed tables that remember profiles. Each has what some batches added: their
-// changes to the board, where each profile's records are in the match log, and by how much each
+// changes to the board, where each profile's entries are in the match log, and by how much each
 // term's count went up or down.
 import bytes { Bytes }
 import ./boards
@@ -11,13 +11,13 @@ import ./terms { Counts, Term }
 const profile_prefix = "p:"
 const count_prefix = "t:"
 
-// A profile that matched nothing has an entry with no offsets.
-data Records { offsets: List<Size> }
+// Where a profile's entries start in the log. One that matched nothing has a row with no offsets.
+data LogOffsets { offsets: List<Size> }
 
 // A term's count is the total of every ledger's, which includes what earlier versions counted.
 data Count { profiles: Int }
 
-Records is Bytes { is_saved = true }
+LogOffsets is Bytes { is_saved = true }
 Count is Bytes { is_saved = true }
 
 // What the sealed ledgers have on the board for a person, and what's to take its place.
@@ -46,7 +46,7 @@ spec fn includes(all: List<Size>?, part: List<Size>?) -> Bool {
   }
 }
 
-spec fn keeps_records(was: Ledger, now: Ledger) -> Bool {
+spec fn keeps_offsets(was: Ledger, now: Ledger) -> Bool {
   every id: Id { includes(now.added.get(id), was.added.get(id)) }
 }
 
@@ -67,16 +67,16 @@ pub fn Ledger.follow(edit self, store: Store) {
   self = Ledger { files, sealed }
 }
 
-// Returns where the profile's records are in the log, or none if it has never been seen.
-pub fn Ledger.records_of(edit self, id: Id) -> List<Size>? {
-  // Each sealed ledger is asked, and no record is left out, even one that isn't sealed yet.
-  claim before Table.get<Records>(table, key) {
+// Returns where the profile's entries are in the log, or none if it has never been seen.
+pub fn Ledger.offsets_of(edit self, id: Id) -> List<Size>? {
+  // Each sealed ledger is asked, and no offset is left out, even one that isn't sealed yet.
+  claim before Table.get<LogOffsets>(table, key) {
     key == profile_prefix + id and is_next_to_ask(old @sealed, table)
   }
 
   claim if succeeds { Table.get.calls.size == @sealed.size }
   claim if succeeds {
-    every Table.get<Records>(_, _) returned found { includes(result, found?.offsets) }
+    every Table.get<LogOffsets>(_, _) returned found { includes(result, found?.offsets) }
   }
 
   claim if succeeds { includes(result, @added.get(id)) }
@@ -84,7 +84,7 @@ pub fn Ledger.records_of(edit self, id: Id) -> List<Size>? {
 
   var parts = List<List<Size>>()
   for edit table in @sealed {
-    if table.get<Records>(profile_prefix + id) is some(records) { parts.push(records.offsets) }
+    if table.get<LogOffsets>(profile_prefix + id) is some(found) { parts.push(found.offsets) }
   }
 
   if @added.get(id) is some(offsets) { parts.push(offsets) }
@@ -94,7 +94,7 @@ pub fn Ledger.records_of(edit self, id: Id) -> List<Size>? {
 // Remembers an id that has never been seen, even if it matches nothing.
 pub fn Ledger.add_id(edit self, id: Id) {
   proved require not @added.has(id)
-  claim keeps_records(old self, self) and @added.has(id)
+  claim keeps_offsets(old self, self) and @added.has(id)
 
   @added[id] = []
 }
@@ -116,7 +116,7 @@ pub NotOnBoard is Shown {
   fn text(self) -> LogLine { "there's no profile on the board with the id {@id}" }
 }
 
-// Their records stay, so that no pair is logged again if they come back.
+// Their offsets stay, so that no pair is logged again if they come back.
 pub fn withdraw(edit store: Store, ids: Set<Id>) {
   // Nothing is sealed until each of them has been found on the board, and taken off it.
   claim before Ledger.seal(_, _) {
@@ -180,15 +180,15 @@ fn count_terms(edit counts: Map<Text, Int>, profile: Profile, step: Int) {
   }
 }
 
-pub fn Ledger.add_record(edit self, id: Id, offset: Size) {
-  claim keeps_records(old self, self) and includes(@added.get(id), [offset])
+pub fn Ledger.add_offset(edit self, id: Id, offset: Size) {
+  claim keeps_offsets(old self, self) and includes(@added.get(id), [offset])
 
   @added.get_or_insert(id, []).push(offset)
 }
 
 spec fn was_written(id: Str, offsets: [Size]) -> Bool {
-  any tables.Writer.add<Records>(_, key, records) returned _ {
-    key == profile_prefix + id and every at in offsets { records.offsets.has(at) }
+  any tables.Writer.add<LogOffsets>(_, key, written) returned _ {
+    key == profile_prefix + id and every at in offsets { written.offsets.has(at) }
   }
 }
 
@@ -198,7 +198,7 @@ spec fn was_placed(id: Id, profile: Profile?) -> Bool {
 
 // Adds the additions to the store as its newest ledger, if there are any.
 pub fn Ledger.seal(self, edit store: Store) {
-  // All of the new records are written, and the older ledgers stay.
+  // All of the new offsets are written, and the older ledgers stay.
   claim if succeeds {
     every id, offsets in @added { was_written(id, offsets) }
   }
@@ -236,7 +236,7 @@ pub fn Ledger.seal(self, edit store: Store) {
       @added.get(earlier) is some(offsets) and was_written(earlier, offsets)
     }
 
-    writer.add(profile_prefix + id, Records { offsets: @added[id] })
+    writer.add(profile_prefix + id, LogOffsets { offsets: @added[id] })
   }
 
   prove every id, offsets in @added { was_written(id, offsets) }
@@ -259,7 +259,7 @@ pub fn merge(edit store: Store, first: Size) {
   }
 
   claim before Store.seal(_, _, _, _) {
-    boards.merge_rows returned _ and merge_records returned _ and merge_counts returned _
+    boards.merge_rows returned _ and merge_offsets returned _ and merge_counts returned _
   }
 
   claim before boards.merge_rows(_, _, keeps_withdrawals) { keeps_withdrawals == (first > 0) }
@@ -272,16 +272,16 @@ pub fn merge(edit store: Store, first: Size) {
   replaced = store.manifest.ledgers.split_off(first)
   var opened = store.open(replaced), writer = tables.Writer()
   boards.merge_rows(edit opened, edit writer, keeps_withdrawals: first > 0)
-  merge_records(edit opened, edit writer)
+  merge_offsets(edit opened, edit writer)
   merge_counts(edit opened, edit writer)
 
   file = store.seal(:ledger, edit writer)
   store.manifest.ledgers.push(file)
 }
 
-fn merge_records(edit opened: [Table], edit writer: tables.Writer) {
-  // Whatever the ledgers hold, every record of every profile is written again under that profile.
-  claim every sections: List<Section<Records>> {
+fn merge_offsets(edit opened: [Table], edit writer: tables.Writer) {
+  // Whatever the ledgers hold, every offset of every profile is written again under that profile.
+  claim every sections: List<Section<LogOffsets>> {
     if succeeds and tables.holds(old opened, profile_prefix, sections) {
       every section in sections {
         every at, id in section.keys { was_written(id, section.values[at].offsets) }
@@ -289,15 +289,15 @@ fn merge_records(edit opened: [Table], edit writer: tables.Writer) {
     }
   }
 
-  tables.each_merged<Records>(edit opened, profile_prefix, (id, parts) => {
-    writer.add(profile_prefix + id, Records { offsets: parts.flat_map(part => part.offsets) })
+  tables.each_merged<LogOffsets>(edit opened, profile_prefix, (id, parts) => {
+    writer.add(profile_prefix + id, LogOffsets { offsets: parts.flat_map(part => part.offsets) })
   })
 
-  prove every tables.visit_key<Records>(id, parts, _) returned _ {
+  prove every tables.visit_key<LogOffsets>(id, parts, _) returned _ {
     every part in parts { was_written(id, part.offsets) }
   }
 
-  prove every sections: List<Section<Records>> {
+  prove every sections: List<Section<LogOffsets>> {
     if tables.holds(old opened, profile_prefix, sections) {
       every section in sections {
         every id in section.keys { tables.was_visited(sections, id) }

@@ -53,7 +53,7 @@ Options is cli.Cli { store as "-s --store DIR", command as "COMMAND" }
 CatchUp is cli.Cli { ids as "ID" }
 LogOptions is cli.Cli { after as "--after NUMBER" }
 
-// No command gets around the rules for a change, for removing a table, or for a new record.
+// No command gets around the rules for a change, for removing a table, or for adding to the log.
 claim never uses stores.save except [stores.create, stores.change]
 
 claim never uses io.remove except [

@@ -1,11 +1,11 @@
-// The match log: one file that's only added to, with a frame for each profile's new matches.
+// The match log: one file that's only added to, with an *entry* for each profile's new matches.
 //
 // The manifest says where the log ends. Anything after that is from a change that didn't finish, so
 // it's never read, and a bad frame before it is always damage.
 //
-// Each batch ends with a *stamp*, a record that has a random id and no matches, and the manifest
+// Each batch ends with a *stamp*, an entry that has a random id and no matches, and the manifest
 // keeps the last one. No other store or copy can write that, so a log that still ends with it
-// hasn't been replaced, or rewritten up to its end. A checksum of the records wouldn't do for an
+// hasn't been replaced, or rewritten up to its end. A checksum of the entries wouldn't do for an
 // old store, short of reading them all.
 import bytes { Bytes }
 import codec
@@ -14,10 +14,10 @@ import ./extents
 import ./profiles { Id }
 
 // Matches are numbered from 1, in the order that they were recorded.
-pub data Record { matches_before: Size, profile_id: Id, search_ids: List<Id> }
-Record is Bytes { is_saved = true }
+pub data Entry { matches_before: Size, profile_id: Id, search_ids: List<Id> }
+Entry is Bytes { is_saved = true }
 
-// A point between two records.
+// A point between two entries.
 pub data Mark { at: Size = 0, match_count: Size = 0 }
 
 // The milestones let a reader start near a match's number. `stamp` is the bytes just before the
@@ -60,7 +60,7 @@ pub fn open(folder: Path, state: State, milestone_bytes: Size = usual_milestone_
   file = io.open_to_write("{folder}/matches", create: state.end.at == 0)
 
   // A copy that's made of hard links has this file, and not the store's lock. If both wrote at
-  // once, one's stamp could come after the other's records.
+  // once, one's stamp could come after the other's entries.
   file.lock()
   check_stamp(file, state)
   size = file.size()
@@ -70,12 +70,12 @@ pub fn open(folder: Path, state: State, milestone_bytes: Size = usual_milestone_
   Writer { file, milestone_bytes, found: state, state }
 }
 
-// Returns where the record starts.
+// Returns where the entry starts.
 pub fn Writer.add(edit self, profile_id: Id, take search_ids: List<Id>) -> Size {
-  // No record has a search twice.
+  // No entry has a search twice.
   proved require search_ids.strictly_sorted((a, b) => a < b)
 
-  // It only writes at the log's end, which then moves past the new record.
+  // It only writes at the log's end, which then moves past the new entry.
   claim before io.File.write_at(_, at, _) { at == old @state.end.at }
   claim if succeeds {
     result == old @state.end.at
@@ -95,27 +95,27 @@ pub fn Writer.add(edit self, profile_id: Id, take search_ids: List<Id>) -> Size 
 // Returns the bytes that it wrote.
 fn Writer.append(edit self, profile_id: Id, take search_ids: List<Id>) -> List<u8> {
   start = @state.end
-  record = Record { matches_before: start.match_count, profile_id, search_ids }
+  entry = Entry { matches_before: start.match_count, profile_id, search_ids }
   var frame = List<u8>()
-  extents.append_frame(edit frame, record)
+  extents.append_frame(edit frame, entry)
   @file.write_at(start.at, frame)
   @state.end = Mark {
     at: start.at + frame.size,
-    match_count: start.match_count + record.search_ids.size,
+    match_count: start.match_count + entry.search_ids.size,
   }
 
   frame
 }
 
-// Returns the searches in a record that `add` wrote for this profile, in this change or an earlier.
+// Returns the searches in an entry that `add` wrote for this profile, in this change or an earlier.
 pub fn Writer.searches_at(self, at: Size, profile_id: Id) -> List<Id> {
-  record = extents.read<Record>(@file, extents.frame_at(@file, at, @state.end.at))
-  if record.profile_id != profile_id { fail extents.damaged(@file) }
+  entry = extents.read<Entry>(@file, extents.frame_at(@file, at, @state.end.at))
+  if entry.profile_id != profile_id { fail extents.damaged(@file) }
 
-  record.search_ids
+  entry.search_ids
 }
 
-// Stamps the records and makes them durable. They're part of the log once the result is in the
+// Stamps the entries and makes them durable. They're part of the log once the result is in the
 // manifest.
 pub fn Writer.sync(edit self) -> State {
   claim if succeeds {
@@ -153,9 +153,9 @@ pub fn State.mark_before(self, match_count: Size) -> Mark {
 // Visits the number, profile and search of each match from a point to the log's end. It needs no
 // lock, since this store never changes anything before that end.
 pub fn each_match<E>(folder: Path, from: Mark, state: State, visit: fn(Size, Str, Str) fails E) {
-  // Records are only read in groups that are then checked against this state's stamp.
-  claim never uses extents.read except [read_own_records, visit]
-  claim before read_own_records(_, _, expected) { expected == state }
+  // Entries are only read in groups that are then checked against this state's stamp.
+  claim never uses extents.read except [read_own_entries, visit]
+  claim before read_own_entries(_, _, expected) { expected == state }
 
   if from == state.end { return }
 
@@ -163,43 +163,43 @@ pub fn each_match<E>(folder: Path, from: Mark, state: State, visit: fn(Size, Str
   check_stamp(file, state)
   var mark = from
   while mark.at < state.end.at {
-    for record in read_own_records(file, edit mark, state) {
-      for index, search_id in record.search_ids {
-        visit(record.matches_before + index + 1, record.profile_id, search_id)
+    for entry in read_own_entries(file, edit mark, state) {
+      for index, search_id in entry.search_ids {
+        visit(entry.matches_before + index + 1, entry.profile_id, search_id)
       }
     }
   }
 }
 
-// Reads the next few records. Another copy may rewrite the log at any time, but it cuts the stamp
+// Reads the next few entries. Another copy may rewrite the log at any time, but it cuts the stamp
 // off first. So they're this store's if the stamp is still there once they've been read.
-fn read_own_records(file: io.File, edit mark: Mark, state: State) -> List<Record> {
-  claim before read_record(_, _, _) { check_stamp never called }
+fn read_own_entries(file: io.File, edit mark: Mark, state: State) -> List<Entry> {
+  claim before read_entry(_, _, _) { check_stamp never called }
   claim if succeeds {
     any check_stamp(_, expected) returned _ { expected == state }
   }
 
   stop = min(mark.at + bytes_between_checks, state.end.at)
-  var records: List<Record> = [read_record(file, edit mark, state.end)]
+  var entries: List<Entry> = [read_entry(file, edit mark, state.end)]
 
-  // The records before a damaged one are still returned, and the next call reports it.
+  // The entries before a damaged one are still returned, and the next call reports it.
   while mark.at < stop {
-    records.push(read_record(file, edit mark, state.end) catch _ { break })
+    entries.push(read_entry(file, edit mark, state.end) catch _ { break })
   }
 
   check_stamp(file, state)
-  records
+  entries
 }
 
-// Reads the record at the mark, and moves the mark past it.
-fn read_record(file: io.File, edit mark: Mark, end: Mark) -> Record {
-  // So a record that couldn't be read isn't passed over.
+// Reads the entry at the mark, and moves the mark past it.
+fn read_entry(file: io.File, edit mark: Mark, end: Mark) -> Entry {
+  // So an entry that couldn't be read isn't passed over.
   claim if fails { mark == old mark }
 
   extent = extents.frame_at(file, mark.at, end.at)
-  record = extents.read<Record>(file, extent)
-  if record.matches_before != mark.match_count { fail extents.damaged(file) }
+  entry = extents.read<Entry>(file, extent)
+  if entry.matches_before != mark.match_count { fail extents.damaged(file) }
 
-  mark = Mark { at: extent.end(), match_count: mark.match_count + record.search_ids.size }
-  record
+  mark = Mark { at: extent.end(), match_count: mark.match_count + entry.search_ids.size }
+  entry
 }

@@ -3,8 +3,8 @@ import ./disk_use { bytes_read }
 
 with Fs, Disk, FileInfo, FileControl = FakeDisk.new()
 
-// Adds a record with two matches for each profile.
-fn add_records(state: State, profile_ids: [Id]) -> State {
+// Adds an entry with two matches for each profile.
+fn add_entries(state: State, profile_ids: [Id]) -> State {
   io.make_folders("store")
   var writer = open("store", state, milestone_bytes: 50)
   for id in profile_ids { _ = writer.add(id, ["x", "y"]) }
@@ -20,18 +20,18 @@ fn read_from(from: Mark, state: State) -> List<Text> {
   lines
 }
 
-test "records that never reached the manifest aren't read, and are written over" {
-  first = add_records(State {}, ["a"])
-  _ = add_records(first, ["lost", "also-lost"])
+test "entries that never reached the manifest aren't read, and are written over" {
+  first = add_entries(State {}, ["a"])
+  _ = add_entries(first, ["lost", "also-lost"])
   expect read_from(Mark {}, first) == ["1 a x", "2 a y"]
 
-  second = add_records(first, ["b"])
+  second = add_entries(first, ["b"])
   expect read_from(Mark {}, second) == ["1 a x", "2 a y", "3 b x", "4 b y"]
   expect io.read("store/matches").size == second.end.at
 }
 
 test "a reader can start near any match, and misses none after it" {
-  state = add_records(State {}, ["a", "b", "c", "d", "e", "f", "g"])
+  state = add_entries(State {}, ["a", "b", "c", "d", "e", "f", "g"])
   all = read_from(Mark {}, state)
   for seen in 0..=all.size {
     mark = state.mark_before(seen)
@@ -41,7 +41,7 @@ test "a reader can start near any match, and misses none after it" {
 }
 
 test "a change to any byte, or a cut at any byte, is noticed" {
-  state = add_records(State {}, ["a", "b"])
+  state = add_entries(State {}, ["a", "b"])
   sound = io.read("store/matches")
   for at in 0..sound.size {
     var changed = copy sound
@@ -51,12 +51,12 @@ test "a change to any byte, or a cut at any byte, is noticed" {
 
     io.save("store/matches", sound[..at])
     expect read_from(Mark {}, state) fails extents.Damaged { .. }
-    expect add_records(state, ["c"]) fails extents.Damaged { .. }
+    expect add_entries(state, ["c"]) fails extents.Damaged { .. }
   }
 }
 
-test "a sound record that's in another's place is noticed" {
-  state = add_records(State {}, ["a", "b", "c"])
+test "a sound entry that's in another's place is noticed" {
+  state = add_entries(State {}, ["a", "b", "c"])
   sound = io.read("store/matches")
   size = (sound.size - state.stamp.size) / 3
   expect open("store", state).searches_at(size, "b") == ["x", "y"]
@@ -69,8 +69,8 @@ test "a sound record that's in another's place is noticed" {
   expect open("store", state).searches_at(size, "b") fails extents.Damaged { .. }
 }
 
-test "the matches before a damaged record are still shown" {
-  state = add_records(State {}, ["a", "b"])
+test "the matches before a damaged entry are still shown" {
+  state = add_entries(State {}, ["a", "b"])
   var changed = io.read("store/matches")
   changed[changed.size - state.stamp.size - 1] ^= 1
   io.save("store/matches", changed)
@@ -87,10 +87,10 @@ test "the matches before a damaged record are still shown" {
 // Returns the state of a log that ends with `ours`, and the bytes of a copy that has `theirs`
 // there.
 fn diverge(shared: [Id], ours: [Id], theirs: [Id]) -> (State, List<u8>) {
-  start = add_records(State {}, shared)
-  _ = add_records(start, theirs)
+  start = add_entries(State {}, shared)
+  _ = add_entries(start, theirs)
   foreign = io.read("store/matches")
-  (add_records(start, ours), foreign)
+  (add_entries(start, ours), foreign)
 }
 
 fn numbered(prefix: Str, count: Size) -> List<Id> { List.filled_by(count, i => Id("{prefix}{i}")) }
@@ -108,7 +108,7 @@ test "a log that's another's from any byte on gives no match, and takes none" {
       ..,
     }
 
-    expect add_records(state, ["c"]) fails extents.Damaged { .. }
+    expect add_entries(state, ["c"]) fails extents.Damaged { .. }
     expect shown == 0 and io.read("store/matches") == mixed
   }
 }
@@ -118,7 +118,7 @@ test "it takes few bytes to find that a long log is another's" {
   io.save("store/matches", foreign)
   before = bytes_read()
   expect read_from(Mark {}, state) fails extents.Damaged { .. }
-  expect add_records(state, ["c"]) fails extents.Damaged { .. }
+  expect add_entries(state, ["c"]) fails extents.Damaged { .. }
   expect bytes_read() - before < 200
 }
 

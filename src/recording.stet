@@ -6,7 +6,7 @@ import ./profiles { Id, Profile }
 import ./renames { Histories }
 import ./stores { Store }
 
-// The log's new records, and the ledger that has the profiles and will stop the records from being
+// The log's new entries, and the ledger that has the profiles and will stop their pairs from being
 // repeated, become part of the store by the same manifest. Returns where the log ended before, and
 // its new state.
 pub fn record(
@@ -127,12 +127,12 @@ fn record_profile(
 ) -> Bool {
   proved require matched.strictly_sorted((a, b) => a < b)
 
-  // Before a record is added, all those that the ledger has for the profile have been read, and it
+  // Before an entry is added, all those that the ledger has for the profile have been read, and it
   // repeats none of their searches.
   claim Writer.add.calls.size <= 1
   claim before Writer.add(_, profile_id, _) {
     profile_id == profile.id
-      and any Ledger.records_of(_, asked) returned found {
+      and any Ledger.offsets_of(_, asked) returned found {
         asked == profile_id
           and every at in (found else []) { Writer.searches_at(at: at) returned _ }
       }
@@ -155,10 +155,10 @@ fn record_profile(
     }
   }
 
-  // The ledger is told of the new record, and no match goes unrecorded, unless the search had it
+  // The ledger is told of the new entry, and no match goes unrecorded, unless the search had it
   // under an earlier id.
   claim after Writer.add(_, profile_id, _) returned at {
-    Ledger.add_record(id: profile_id, offset: at) called
+    Ledger.add_offset(id: profile_id, offset: at) called
   }
 
   claim if succeeds {
@@ -169,10 +169,10 @@ fn record_profile(
     }
   }
 
-  earlier = ledger.records_of(profile.id)
+  earlier = ledger.offsets_of(profile.id)
   if earlier is none { ledger.add_id(profile.id) }
 
-  // No line is logged twice, so each id is in just one of the profile's records.
+  // No line is logged twice, so each id is in just one of the profile's entries.
   var recorded = Map<Id, Size>()
   offsets = earlier else []
   for done, at in offsets {
@@ -183,15 +183,15 @@ fn record_profile(
 
     invariant every offset in offsets[..done] { Writer.searches_at(at: offset) returned _ }
 
-    note_record(edit recorded, log.searches_at(at, profile.id), at)
+    note_entry(edit recorded, log.searches_at(at, profile.id), at)
   }
 
   news = unrecorded(matched, recorded, histories)
-  if not news.is_empty() { ledger.add_record(profile.id, log.add(profile.id, news)) }
+  if not news.is_empty() { ledger.add_offset(profile.id, log.add(profile.id, news)) }
   earlier is none
 }
 
-fn note_record(edit recorded: Map<Id, Size>, ids: [Id], at: Size) {
+fn note_entry(edit recorded: Map<Id, Size>, ids: [Id], at: Size) {
   claim every id: Id {
     recorded.get(id) == (if ids.has(id) { at } else { (old recorded).get(id) })
   }
@@ -199,7 +199,7 @@ fn note_record(edit recorded: Map<Id, Size>, ids: [Id], at: Size) {
   for id in ids { recorded[id] = at }
 }
 
-// Whether this search was in one of the records that have been read.
+// Whether this search was in one of the entries that have been read.
 spec fn was_read(id: Id) -> Bool {
   any Writer.searches_at(_, _, _) returned ids { ids.has(id) }
 }

@@ -78,7 +78,7 @@ pub fn Histories.write(self, edit writer: tables.Writer) {
 }
 
 // Whether a profile was logged with this search before a rename. `logged` has each search id in the
-// profile's records, and where that record is in the log.
+// profile's entries, and where that entry is in the log.
 pub fn Histories.had_pair(self, id: Id, logged: Map<Id, Size>) -> Bool {
   claim result == any then, at in logged { @was_called(id, then, at) }
 

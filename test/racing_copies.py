@@ -23,7 +23,7 @@ def shown_by(process, own):
     return out.splitlines() if process.returncode == 0 else None
 
 
-# Each file is one batch, and the two copies' records are the same size.
+# Each file is one batch, and the two copies' log entries are the same size.
 logs = {}
 for name, count in (("ada", 1), ("bob", 100), ("eve", 100)):
     with open(name, "w") as file:

@@ -80,7 +80,7 @@ test "a manifest with bytes after its end is damaged" with scenarios {
   })
 }
 
-// The names are all as long, so that two stores' records line up.
+// The names are all as long, so that two stores' log entries line up.
 type Applicant = ann | ben | eve
 
 fn record_each(store: Str, applicants: [Applicant]) {

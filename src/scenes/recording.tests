@@ -46,7 +46,7 @@ test "record keeps the profiles on both sides of a line that it refuses" with sc
   })
 }
 
-test "a merge remembers every record of a profile that came several times" with scenarios {
+test "a merge remembers every log entry of a profile that came several times" with scenarios {
   with_store(() => {
     for id in ["x", "y", "z"] {
       succeed("save {id} go")
