@@ -5,13 +5,13 @@ import random
 import system
 import ./boards
 import ./feeds
-import ./ledgers { Ledger }
+import ./ledgers
 import ./made_up
 import ./match_log { Mark }
 import ./matchers { Matcher, Tally }
 import ./merging
 import ./profiles { Id }
-import ./recording
+import ./recording { Logged, Recorder }
 import ./segments { QueryText }
 import ./stores { Store }
 
@@ -116,52 +116,43 @@ pub fn preview(folder: Path, file: Path?) {
   if refused > 0 { fail RefusedProfiles { count: refused } }
 }
 
-// A command that commits in batches, and prints each one's matches.
-data Run { folder: Path, new_count: Int = 0 }
-
-fn Run.commit<E>(edit self, log_batch: fn(edit Store) -> (Mark, match_log.State) fails E) {
-  (from, to) = change_and_merge(@folder, log_batch)
-  @new_count += to.end.match_count - from.match_count
-  print_matches(@folder, from, to, after: from.match_count)
+// Commits a batch, and then prints its matches.
+fn commit_and_print<E>(folder: Path, log_batch: fn(edit Store) -> Logged fails E) -> Logged {
+  logged = change_and_merge(folder, log_batch)
+  print_matches(folder, logged.from, logged.to, after: logged.from.match_count)
+  logged
 }
 
 pub fn record(folder: Path, file: Path?) {
-  var matcher = Matcher(), ledger = Ledger(), tally = Tally {}, run = Run { folder }
+  var recorder = Recorder(Matcher())
 
   // This reports a missing store, or another's log, without waiting for input.
-  stores.view(folder, store => {
-    match_log.check(folder, store.manifest.log)
-    matcher.follow(store)
-  })
+  stores.view(folder, store => recorder.prepare(store))
 
   refused = feeds.each_batch(file, batch => {
-    run.commit(
-      (edit store) => recording.record(edit store, edit matcher, edit ledger, batch, edit tally)
-    )
+    _ = commit_and_print(folder, (edit store) => recorder.log_batch(edit store, :sent(batch)))
   })
 
-  Log.line("{tally}, new: {run.new_count}")
+  Log.line(recorder.summary())
   if refused > 0 { fail RefusedProfiles { count: refused } }
 }
 
 // Catches up the chosen searches, or else all. Only a place on the board is carried from one batch
 // to the next, and never a profile, so a withdrawal counts at once.
 pub fn catch_up(folder: Path, chosen: List<Id>?) {
-  var matcher = if chosen is some(ids) { Matcher.of_chosen(ids) } else { Matcher() }
-  var ledger = Ledger(), tally = Tally {}, run = Run { folder }, rest: Text? = ""
+  var recorder = Recorder(if chosen is some(ids) { Matcher.of_chosen(ids) } else { Matcher() })
+  var rest: Text? = ""
   while rest.take() is some(from) {
-    run.commit((edit store) => {
+    logged = commit_and_print(folder, (edit store) => {
       is_first_batch = from.is_empty()
       if is_first_batch and chosen is some(ids) { segments.check_saved(store, ids) }
-
-      (start, end, next) =
-        recording.catch_up(edit store, edit matcher, edit ledger, from, edit tally)
-      rest = next
-      (start, end)
+      recorder.log_batch(edit store, :board(from))
     })
+
+    rest = logged.rest
   }
 
-  Log.line("{tally}, new: {run.new_count}")
+  Log.line(recorder.summary())
 }
 
 pub fn find(folder: Path, written: Str) {

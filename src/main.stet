@@ -62,13 +62,13 @@ claim never uses io.remove except [
   turns.Ticket.discard,
 ]
 
-claim never uses match_log.Writer.add except [recording.record_profile]
+claim never uses match_log.Writer.add except [recording.log_new_pairs]
 
 // Nor does any get the store's lock without waiting its turn.
 claim never uses io.lock except [turns.wait_for_lock]
 
 // Only sending a profile puts it on the board, so nothing else brings back someone who has left.
-claim never uses ledgers.Ledger.keep except [recording.record]
+claim never uses ledgers.Ledger.keep except [recording.Recorder.log_sent]
 
 const input_refused = 1
 const file_failed = 3

@@ -6,16 +6,36 @@ import ./profiles { Id, Profile }
 import ./renames { Histories }
 import ./stores { Store }
 
+// What a run of `record` or `catch-up` carries from one batch to the next.
+pub unique type Recorder {
+  matcher: Matcher,
+  ledger: Ledger = Ledger(),
+  tally: Tally = Tally {},
+  new_count: Int = 0,
+}
+
+pub fn Recorder.new(take matcher: Matcher) -> Recorder { Recorder { matcher } }
+
+pub fn Recorder.summary(self) -> LogLine { "{@tally}, new: {@new_count}" }
+
+// Fails if the store has another's log, and opens its segments ahead of the first batch.
+pub fn Recorder.prepare(edit self, store: Store) {
+  match_log.check(store.folder, store.manifest.log)
+  @matcher.follow(store)
+}
+
+// Where a batch's profiles come from.
+pub type Source =
+  | sent([Profile])   // They've just arrived, and go on the board.
+  | board(from: Str)  // They're the first few on the board whose ids are no less than this.
+
+// The stretch of the log that a batch has added. `rest` is where the board's next batch starts, if
+// this one was from the board and didn't reach its end.
+pub data Logged { from: Mark, to: match_log.State, rest: Text? }
+
 // The log's new entries, and the ledger that has the profiles and will stop their pairs from being
-// repeated, become part of the store by the same manifest. Returns where the log ended before, and
-// its new state.
-pub fn record(
-  edit store: Store,
-  edit matcher: Matcher,
-  edit ledger: Ledger,
-  batch: [Profile],
-  edit tally: Tally,
-) -> (Mark, match_log.State) {
+// repeated, become part of the store by the same manifest.
+pub fn Recorder.log_batch(edit self, edit store: Store, source: Source) -> Logged {
   // Whatever is added to the log is synced, and then named in the manifest with its ledger.
   claim before Writer.add(_, _, _) { Writer.sync never called and Ledger.seal never called }
   claim if succeeds {
@@ -25,106 +45,101 @@ pub fn record(
   // The log is checked against the manifest's stamp.
   claim before match_log.open(_, state, _) { state == (old store).manifest.log }
 
-  // Every profile is put on the board before that ledger is sealed.
+  // Every profile that was sent is put on the board before that ledger is sealed, and a catch-up
+  // puts none there.
   claim before Ledger.seal(_, _) {
-    every profile in batch {
-      any Ledger.keep(_, kept, _) returned _ { identical(kept, profile) }
+    if source is :sent(batch) {
+      every profile in batch {
+        any Ledger.keep(_, kept, _) returned _ { identical(kept, profile) }
+      }
     }
   }
 
-  start = store.manifest.log.end
-  var log = match_log.open(store.folder, store.manifest.log)
-  ledger.follow(store)
-  matcher.follow(store)
+  claim if source is :board(_) { Ledger.keep never called }
 
-  for profile in batch {
-    matches = matcher.find(profile)
-    tally.add(matches)
-    is_new = record_profile(edit log, edit ledger, profile, matches.search_ids, matcher.histories)
-    if is_new { store.manifest.profile_count += 1 }
-    ledger.keep(profile, is_new)
-  }
-
-  store.manifest.log = log.sync()
-  ledger.seal(edit store)
-  (start, store.manifest.log)
-}
-
-// Does the same for a batch of the board, which starts at `from`. It also returns where the next
-// starts, unless this was the last.
-pub fn catch_up(
-  edit store: Store,
-  edit matcher: Matcher,
-  edit ledger: Ledger,
-  from: Str,
-  edit tally: Tally,
-) -> (Mark, match_log.State, Text?) {
-  // It commits by the same rules as `record`.
-  claim before Writer.add(_, _, _) { Writer.sync never called and Ledger.seal never called }
-  claim if succeeds {
-    Ledger.seal returned _ and any Writer.sync(_) returned synced { store.manifest.log == synced }
-  }
-
-  claim before match_log.open(_, state, _) { state == (old store).manifest.log }
-
-  // It only logs for someone whom it has read from the board in this change, and only the searches
-  // that they then match.
+  // A catch-up only logs for someone whom it has read from the board in this change, and only the
+  // searches that they then match.
   claim before Ledger.read_batch(_, _) {
     any Ledger.follow(_, followed) returned _ { followed.manifest == (old store).manifest }
   }
 
-  claim before record_profile(_, _, profile, matched, _) {
-    (any Ledger.read_batch(_, _) returned batch { batch.profiles.has(profile) })
-      and any Matcher.find(_, asked) returned matches {
-        asked == profile and matches.search_ids == matched
-      }
+  claim before log_new_pairs(_, _, profile, matched, _) {
+    if source is :board(_) {
+      (any Ledger.read_batch(_, _) returned batch { batch.profiles.has(profile) })
+        and any Matcher.find(_, asked) returned matches {
+          asked == profile and matches.search_ids == matched
+        }
+    }
   }
 
-  // Nobody in the batch is passed over.
-  claim if succeeds {
+  // It passes over nobody in its batch.
+  claim if succeeds and source is :board(_) {
     any Ledger.read_batch(_, _) returned batch {
-      result.2 == batch.rest and every profile in batch.profiles { was_caught_up(profile) }
+      result.rest == batch.rest and every profile in batch.profiles { was_caught_up(profile) }
     }
   }
 
   start = store.manifest.log.end
-  var log = match_log.open(store.folder, store.manifest.log)
-  ledger.follow(store)
-  matcher.follow(store)
+  var log = match_log.open(store.folder, store.manifest.log), rest: Text? = none
+  @ledger.follow(store)
+  @matcher.follow(store)
 
-  batch = ledger.read_batch(from)
-  for done, profile in batch.profiles {
-    invariant every earlier in batch.profiles[..done] { was_caught_up(earlier) }
-
-    matches = matcher.find(profile)
-    tally.add(matches)
-    if matches.search_ids.is_empty() { continue }
-    _ = record_profile(edit log, edit ledger, profile, matches.search_ids, matcher.histories)
+  match source {
+    :sent(batch) => @log_sent(edit store, edit log, batch)
+    :board(from) => {
+      batch = @ledger.read_batch(from)
+      @log_from_board(edit log, batch.profiles)
+      rest = batch.rest
+    }
   }
 
   store.manifest.log = log.sync()
-  ledger.seal(edit store)
-  (start, store.manifest.log, batch.rest)
+  @ledger.seal(edit store)
+  @new_count += store.manifest.log.end.match_count - start.match_count
+  Logged { from: start, to: store.manifest.log, rest }
+}
+
+fn Recorder.log_sent(edit self, edit store: Store, edit log: Writer, batch: [Profile]) {
+  for profile in batch {
+    matches = @matcher.find(profile)
+    @tally.add(matches)
+    visit = log_new_pairs(edit log, edit @ledger, profile, matches.search_ids, @matcher.histories)
+    if visit is :first { store.manifest.profile_count += 1 }
+    @ledger.keep(profile, is_new: visit is :first)
+  }
+}
+
+fn Recorder.log_from_board(edit self, edit log: Writer, batch: [Profile]) {
+  for done, profile in batch {
+    invariant every earlier in batch[..done] { was_caught_up(earlier) }
+
+    matches = @matcher.find(profile)
+    @tally.add(matches)
+    if matches.search_ids.is_empty() { continue }
+    _ = log_new_pairs(edit log, edit @ledger, profile, matches.search_ids, @matcher.histories)
+  }
 }
 
 spec fn was_caught_up(profile: Profile) -> Bool {
   any Matcher.find(_, asked) returned matches {
     asked == profile
       and (matches.search_ids.is_empty()
-        or any record_profile(_, _, recorded, matched, _) returned _ {
+        or any log_new_pairs(_, _, recorded, matched, _) returned _ {
           recorded == profile and matched == matches.search_ids
         })
   }
 }
 
-// Returns whether the profile had never been seen.
-fn record_profile(
+// Whether the store is seeing a profile's id for the first time.
+type Visit = first | repeat
+
+fn log_new_pairs(
   edit log: Writer,
   edit ledger: Ledger,
   profile: Profile,
   matched: [Id],
   histories: Histories,
-) -> Bool {
+) -> Visit {
   proved require matched.strictly_sorted((a, b) => a < b)
 
   // Before an entry is added, all those that the ledger has for the profile have been read, and it
@@ -188,7 +203,7 @@ fn record_profile(
 
   news = unrecorded(matched, recorded, histories)
   if not news.is_empty() { ledger.add_offset(profile.id, log.add(profile.id, news)) }
-  earlier is none
+  if earlier is none { :first } else { :repeat }
 }
 
 fn note_entry(edit recorded: Map<Id, Size>, ids: [Id], at: Size) {
