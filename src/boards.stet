@@ -26,17 +26,14 @@ fn Row.profile(self, id: Id) -> Profile? {
 
 // Returns none if this person isn't on the board.
 pub fn look_up(edit ledgers: [Table], id: Id) -> Profile? {
-  for edit ledger in reverse ledgers {
-    if ledger.get<Row>(row_prefix + id) is some(row) { return row.profile(id) }
-  }
-
-  none
+  row = try tables.get_newest<Row>(edit ledgers, row_prefix + id)
+  row.profile(id)
 }
 
 // Visits the profiles in the order of their ids.
 pub fn each_profile<E>(edit ledgers: [Table], visit: fn(Profile) fails E) {
-  tables.each_merged<Row>(edit ledgers, row_prefix, (id, rows) => {
-    if rows[rows.size - 1].profile(Id(id)) is some(profile) { visit(profile) }
+  tables.each_newest<Row>(edit ledgers, row_prefix, (id, row) => {
+    if row.profile(Id(id)) is some(profile) { visit(profile) }
   })
 }
 
@@ -52,8 +49,8 @@ data BatchIsFull { last_id: Text }
 // Reads the first few profiles whose ids are no less than `from`.
 pub fn read_batch(edit ledgers: [Table], from: Str, max_size: Size = usual_batch_size) -> Batch {
   var profiles = List<Profile>(), size = 0
-  tables.each_merged<Row>(edit ledgers, row_prefix, (id, rows) => {
-    if rows[rows.size - 1].profile(Id(id)) is some(profile) {
+  tables.each_newest<Row>(edit ledgers, row_prefix, (id, row) => {
+    if row.profile(Id(id)) is some(profile) {
       size += profile.skills.size
       profiles.push(profile)
     }
@@ -93,9 +90,8 @@ pub fn merge_rows(edit ledgers: [Table], edit writer: tables.Writer, keeps_withd
     }
   }
 
-  tables.each_merged<Row>(edit ledgers, row_prefix, (id, rows) => {
-    newest = rows[rows.size - 1]
-    if keeps_withdrawals or newest is not :withdrawn { write_row(edit writer, id, newest) }
+  tables.each_newest<Row>(edit ledgers, row_prefix, (id, row) => {
+    if keeps_withdrawals or row is not :withdrawn { write_row(edit writer, id, row) }
   })
 
   prove every tables.visit_key<Row>(id, rows, _) returned _ {

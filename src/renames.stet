@@ -39,11 +39,7 @@ pub fn of_rename(edit segments: [Table], old_id: Id, new_id: Id, log_size: Size)
 }
 
 fn look_up(edit segments: [Table], id: Id) -> History {
-  for edit segment in reverse segments {
-    if segment.get<History>(row_prefix + id) is some(history) { return history }
-  }
-
-  History {}
+  tables.get_newest<History>(edit segments, row_prefix + id) else History {}
 }
 
 fn History.renamed(self, old_id: Id, log_size: Size) -> History {
@@ -64,8 +60,8 @@ fn History.renamed(self, old_id: Id, log_size: Size) -> History {
 
 pub fn read_all(edit segments: [Table]) -> Histories {
   var by_id = Map<Id, History>()
-  tables.each_merged<History>(edit segments, row_prefix, (id, rows) => {
-    by_id[Id(id)] = rows[rows.size - 1]
+  tables.each_newest<History>(edit segments, row_prefix, (id, history) => {
+    by_id[Id(id)] = history
   })
 
   Histories { by_id }

@@ -169,8 +169,8 @@ pub fn merge(edit store: Store, first: Size) {
 
 // Visits the searches in the order of their ids.
 pub fn each_search<E>(edit segments: [Table], visit: fn(Str, Filed) fails E) {
-  tables.each_merged<Row>(edit segments, row_prefix, (id, rows) => {
-    if rows.last() is some(:saved(filed)) { visit(id, filed) }
+  tables.each_newest<Row>(edit segments, row_prefix, (id, row) => {
+    if row is :saved(filed) { visit(id, filed) }
   })
 }
 
@@ -217,15 +217,8 @@ pub fn current_query(edit segments: [Table], id: Id) -> Query? {
 }
 
 fn saved_text(edit segments: [Table], id: Str) -> Text? {
-  for edit segment in reverse segments {
-    match segment.get<Row>(row_prefix + id) {
-      some(:saved(filed)) => return filed.text
-      some(:removed) => return none
-      none => {}
-    }
-  }
-
-  none
+  some(:saved(filed)) = tables.get_newest<Row>(edit segments, row_prefix + id) else return none
+  filed.text
 }
 
 fn parse_saved(text: Str) -> Query {
@@ -260,7 +253,7 @@ fn Builder.add_newest_rows(edit self, edit segments: [Table], keeps_removals: Bo
     }
   }
 
-  tables.each_merged<Row>(edit segments, row_prefix, (id, rows) => match rows[rows.size - 1] {
+  tables.each_newest<Row>(edit segments, row_prefix, (id, row) => match row {
     :saved(filed) => @add_search(id, filed.text)
     :removed => if keeps_removals { @add_removal(id) }
   })

@@ -196,6 +196,25 @@ fn Table.load(edit self, position: Size) -> Size {
   position - @block_position
 }
 
+// Where several tables have a key, the newest one's value counts. The oldest table comes first.
+pub fn get_newest<T: Bytes<Anywhere> + Owned>(edit tables: [Table], key: Str) -> T? {
+  for edit table in reverse tables {
+    if table.get<T>(key) is some(value) { return value }
+  }
+
+  none
+}
+
+// Visits the keys that `each_merged` does, each with the value that `get_newest` would give.
+pub fn each_newest<T: Bytes<Anywhere> + Owned, E>(
+  edit tables: [Table],
+  prefix: Str,
+  visit: fn(Str, T) fails E,
+  from: Str = "",
+) {
+  each_merged<T>(edit tables, prefix, (key, values) => visit(key, values[values.size - 1]), from)
+}
+
 // What a table has under one prefix, or from some key under it: its keys from position `start` on,
 // and their values.
 pub spec data Section<T> { name: Text, start: Int, keys: List<Text>, values: List<T> }

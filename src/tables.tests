@@ -6,6 +6,8 @@ with Fs, Disk, FileInfo, FileControl = FakeDisk.new()
 data Number { value: Int }
 Number is Bytes
 
+type Letter = a | b | c | d | e | f | g | h
+
 // The blocks are tiny, so that a few entries fill several.
 fn write(path: Path, numbers: Map<Text, Int>) -> Seal {
   var writer = Writer(block_bytes: 24)
@@ -41,6 +43,24 @@ test "merging visits each key with the prefix once, with its values in order" {
   expect merged(edit tables, "b:") == [("x", [2]), ("y", [5]), ("z", [3, 6])]
   expect merged(edit tables, "b:", from: each("xx", "y")) == [("y", [5]), ("z", [3, 6])]
   expect merged(edit tables, "b:", from: "zz") == []
+}
+
+test "of several tables' values for a key, the newest counts" (history: List<Map<Letter, Int>>) {
+  var tables = List<Table>(), latest = Map<Text, Int>()
+  for index, numbers in history {
+    path: Path = "t{index}"
+    by_key = Map<Text, Int>.of(numbers.keys(), letter => (letter.name, numbers[letter]))
+    tables.push(open(path, write(path, by_key)))
+    for key, number in by_key { latest[key] = number }
+  }
+
+  for letter in Letter.all {
+    expect get_newest<Number>(edit tables, letter.name)?.value == latest.get(letter.name)
+  }
+
+  var visited = List<(Text, Int)>()
+  each_newest<Number>(edit tables, "", (key, number) => visited.push((key, number.value)))
+  expect visited == latest.keys().sorted().map(key => (key, latest[key]))
 }
 
 fn read_all(path: Path, seal: Seal) -> List<(Text, List<Int>)> {
@@ -96,8 +116,6 @@ expect traces == [trace_of(["key", "value"]), trace_of(["key", "position", "exte
 
 data Padding { bytes: List<u8> }
 Padding is Bytes
-
-type Letter = a | b | c | d | e | f | g | h
 
 // A small block is far less than 200 bytes, and so is a small value.
 test "a lookup reads little but the value that it's asked for" (is_large: Map<Letter, Bool>) {
