@@ -3,11 +3,9 @@
 // A ledger has a row for each profile that its batches changed. Of the rows for one id, the newest
 // ledger's counts.
 import bytes { Bytes }
+import ./layout { LedgerRow }
 import ./profiles { Id, Profile, Salary }
 import ./tables { Section, Table }
-
-// This sorts before the ledgers' other prefixes, so the rows are written first.
-const row_prefix = "b:"
 
 data Details { skills: List<Text>, salary: Salary? }
 
@@ -26,13 +24,13 @@ fn Row.profile(self, id: Id) -> Profile? {
 
 // Returns none if this person isn't on the board.
 pub fn look_up(edit ledgers: [Table], id: Id) -> Profile? {
-  row = try tables.get_newest<Row>(edit ledgers, row_prefix + id)
+  row = try tables.get_newest<Row>(edit ledgers, LedgerRow.board.prefix + id)
   row.profile(id)
 }
 
 // Visits the profiles in the order of their ids.
 pub fn each_profile<E>(edit ledgers: [Table], visit: fn(Profile) fails E) {
-  tables.each_newest<Row>(edit ledgers, row_prefix, (id, row) => {
+  tables.each_newest<Row>(edit ledgers, LedgerRow.board.prefix, (id, row) => {
     if row.profile(Id(id)) is some(profile) { visit(profile) }
   })
 }
@@ -49,7 +47,7 @@ data BatchIsFull { last_id: Text }
 // Reads the first few profiles whose ids are no less than `from`.
 pub fn read_batch(edit ledgers: [Table], from: Str, max_size: Size = usual_batch_size) -> Batch {
   var profiles = List<Profile>(), size = 0
-  tables.each_newest<Row>(edit ledgers, row_prefix, (id, row) => {
+  tables.each_newest<Row>(edit ledgers, LedgerRow.board.prefix, (id, row) => {
     if row.profile(Id(id)) is some(profile) {
       size += profile.skills.size
       profiles.push(profile)
@@ -74,7 +72,7 @@ pub fn add_row(edit writer: tables.Writer, id: Id, profile: Profile?) {
 pub fn merge_rows(edit ledgers: [Table], edit writer: tables.Writer, keeps_withdrawals: Bool) {
   // Whatever the ledgers hold, each id's newest row is kept.
   claim every sections: List<Section<Row>> {
-    if succeeds and tables.holds(old ledgers, row_prefix, sections) {
+    if succeeds and tables.holds(old ledgers, LedgerRow.board.prefix, sections) {
       every section in sections {
         every id in section.keys {
           was_kept(id, tables.values_of(sections, id), keeps_withdrawals)
@@ -85,12 +83,12 @@ pub fn merge_rows(edit ledgers: [Table], edit writer: tables.Writer, keeps_withd
 
   // No other row is written, so what was replaced or withdrawn is gone.
   claim every sections: List<Section<Row>> {
-    if succeeds and tables.holds(old ledgers, row_prefix, sections) {
+    if succeeds and tables.holds(old ledgers, LedgerRow.board.prefix, sections) {
       every write_row(_, id, row) returned _ { tables.values_of(sections, id).last() == row }
     }
   }
 
-  tables.each_newest<Row>(edit ledgers, row_prefix, (id, row) => {
+  tables.each_newest<Row>(edit ledgers, LedgerRow.board.prefix, (id, row) => {
     if keeps_withdrawals or row is not :withdrawn { write_row(edit writer, id, row) }
   })
 
@@ -103,7 +101,7 @@ pub fn merge_rows(edit ledgers: [Table], edit writer: tables.Writer, keeps_withd
   }
 
   prove every sections: List<Section<Row>> {
-    if tables.holds(old ledgers, row_prefix, sections) {
+    if tables.holds(old ledgers, LedgerRow.board.prefix, sections) {
       tables.visited_only_as_held(sections) and every section in sections {
         every id in section.keys { tables.was_visited(sections, id) }
       }
@@ -116,4 +114,6 @@ spec fn was_kept(id: Str, rows: [Row], keeps_withdrawals: Bool) -> Bool {
     or any write_row(_, written, row) returned _ { written == id and rows.last() == row }
 }
 
-fn write_row(edit writer: tables.Writer, id: Str, row: Row) { writer.add(row_prefix + id, row) }
+fn write_row(edit writer: tables.Writer, id: Str, row: Row) {
+  writer.add(LedgerRow.board.prefix + id, row)
+}

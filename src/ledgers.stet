@@ -1,15 +1,13 @@
 // Ledgers are the sealed tables that remember profiles. Each has what some batches added: their
 // changes to the board, where each profile's entries are in the match log, and by how much each
-// term's count went up or down.
+// term's count went up or down. layout.stet has their keys.
 import bytes { Bytes }
 import ./boards
+import ./layout { LedgerRow }
 import ./profiles { Id, Profile }
 import ./stores { Store, TableFile }
 import ./tables { Section, Table }
 import ./terms { Counts, Term }
-
-const profile_prefix = "p:"
-const count_prefix = "t:"
 
 // Where a profile's entries start in the log. One that matched nothing has a row with no offsets.
 data LogOffsets { offsets: List<Size> }
@@ -71,7 +69,7 @@ pub fn Ledger.follow(edit self, store: Store) {
 pub fn Ledger.offsets_of(edit self, id: Id) -> List<Size>? {
   // Each sealed ledger is asked, and no offset is left out, even one that isn't sealed yet.
   claim before Table.get<LogOffsets>(table, key) {
-    key == profile_prefix + id and is_next_to_ask(old @sealed, table)
+    key == LedgerRow.offsets.prefix + id and is_next_to_ask(old @sealed, table)
   }
 
   claim if succeeds { Table.get.calls.size == @sealed.size }
@@ -84,7 +82,9 @@ pub fn Ledger.offsets_of(edit self, id: Id) -> List<Size>? {
 
   var parts = List<List<Size>>()
   for edit table in @sealed {
-    if table.get<LogOffsets>(profile_prefix + id) is some(found) { parts.push(found.offsets) }
+    if table.get<LogOffsets>(LedgerRow.offsets.prefix + id) is some(found) {
+      parts.push(found.offsets)
+    }
   }
 
   if @added.get(id) is some(offsets) { parts.push(offsets) }
@@ -188,7 +188,7 @@ pub fn Ledger.add_offset(edit self, id: Id, offset: Size) {
 
 spec fn was_written(id: Str, offsets: [Size]) -> Bool {
   any tables.Writer.add<LogOffsets>(_, key, written) returned _ {
-    key == profile_prefix + id and every at in offsets { written.offsets.has(at) }
+    key == LedgerRow.offsets.prefix + id and every at in offsets { written.offsets.has(at) }
   }
 }
 
@@ -236,7 +236,7 @@ pub fn Ledger.seal(self, edit store: Store) {
       @added.get(earlier) is some(offsets) and was_written(earlier, offsets)
     }
 
-    writer.add(profile_prefix + id, LogOffsets { offsets: @added[id] })
+    writer.add(LedgerRow.offsets.prefix + id, LogOffsets { offsets: @added[id] })
   }
 
   prove every id, offsets in @added { was_written(id, offsets) }
@@ -248,7 +248,9 @@ pub fn Ledger.seal(self, edit store: Store) {
 
 // A count of 0 is left out, since its key would show a skill that only a former profile had.
 fn add_count(edit writer: tables.Writer, term_key: Str, profiles: Int) {
-  if profiles != 0 { writer.add(count_prefix + term_key, Count { profiles }) }
+  if profiles != 0 {
+    writer.add(LedgerRow.count.prefix + term_key, Count { profiles })
+  }
 }
 
 // Replaces the ledgers from `first` on with one.
@@ -282,15 +284,17 @@ pub fn merge(edit store: Store, first: Size) {
 fn merge_offsets(edit opened: [Table], edit writer: tables.Writer) {
   // Whatever the ledgers hold, every offset of every profile is written again under that profile.
   claim every sections: List<Section<LogOffsets>> {
-    if succeeds and tables.holds(old opened, profile_prefix, sections) {
+    if succeeds and tables.holds(old opened, LedgerRow.offsets.prefix, sections) {
       every section in sections {
         every at, id in section.keys { was_written(id, section.values[at].offsets) }
       }
     }
   }
 
-  tables.each_merged<LogOffsets>(edit opened, profile_prefix, (id, parts) => {
-    writer.add(profile_prefix + id, LogOffsets { offsets: parts.flat_map(part => part.offsets) })
+  tables.each_merged<LogOffsets>(edit opened, LedgerRow.offsets.prefix, (id, parts) => {
+    writer.add(LedgerRow.offsets.prefix + id, LogOffsets {
+      offsets: parts.flat_map(part => part.offsets),
+    })
   })
 
   prove every tables.visit_key<LogOffsets>(id, parts, _) returned _ {
@@ -298,7 +302,7 @@ fn merge_offsets(edit opened: [Table], edit writer: tables.Writer) {
   }
 
   prove every sections: List<Section<LogOffsets>> {
-    if tables.holds(old opened, profile_prefix, sections) {
+    if tables.holds(old opened, LedgerRow.offsets.prefix, sections) {
       every section in sections {
         every id in section.keys { tables.was_visited(sections, id) }
       }
@@ -309,20 +313,20 @@ fn merge_offsets(edit opened: [Table], edit writer: tables.Writer) {
 fn merge_counts(edit opened: [Table], edit writer: tables.Writer) {
   // Whatever the ledgers hold, each term is written with the total of its counts, unless that's 0.
   claim every sections: List<Section<Count>> {
-    if succeeds and tables.holds(old opened, count_prefix, sections) {
+    if succeeds and tables.holds(old opened, LedgerRow.count.prefix, sections) {
       every section in sections {
         every key in section.keys { was_totaled(key, tables.values_of(sections, key)) }
       }
     }
   }
 
-  tables.each_merged<Count>(edit opened, count_prefix, (key, parts) => {
+  tables.each_merged<Count>(edit opened, LedgerRow.count.prefix, (key, parts) => {
     add_count(edit writer, key, parts.sum(part => part.profiles))
   })
 
   prove every tables.visit_key<Count>(key, parts, _) returned _ { was_totaled(key, parts) }
   prove every sections: List<Section<Count>> {
-    if tables.holds(old opened, count_prefix, sections) {
+    if tables.holds(old opened, LedgerRow.count.prefix, sections) {
       every section in sections {
         every key in section.keys { tables.was_visited(sections, key) }
       }
@@ -333,7 +337,7 @@ fn merge_counts(edit opened: [Table], edit writer: tables.Writer) {
 spec fn was_totaled(term_key: Str, parts: [Count]) -> Bool {
   total = parts.sum(part => part.profiles)
   total == 0 or any tables.Writer.add<Count>(_, key, count) returned _ {
-    key == count_prefix + term_key and count.profiles == total
+    key == LedgerRow.count.prefix + term_key and count.profiles == total
   }
 }
 
@@ -347,7 +351,7 @@ pub fn Census.look_up(edit self, term: Term) {
 
   // The term's count is the total of what the ledgers have for it, and each of them is asked once.
   claim before Table.get<Count>(table, key) {
-    key == count_prefix + term.key() and is_next_to_ask(old @sealed, table)
+    key == LedgerRow.count.prefix + term.key() and is_next_to_ask(old @sealed, table)
   }
 
   claim if succeeds and is_new {
@@ -370,7 +374,9 @@ pub fn Census.look_up(edit self, term: Term) {
 
   var total = 0
   for edit table in @sealed {
-    if table.get<Count>(count_prefix + term.key()) is some(count) { total += count.profiles }
+    if table.get<Count>(LedgerRow.count.prefix + term.key()) is some(count) {
+      total += count.profiles
+    }
   }
 
   @counts.profiles_with[term] = Size(total)

@@ -17,7 +17,7 @@ pub fn is_id(text: Str) -> Bool {
 }
 
 // Spellings of a skill that differ only in case, spacing or invisible characters have the same key.
-// Keys name the lists in a segment, so a change here needs a new `segments.version_key`. The board
+// Keys name the lists in a segment, so a change here needs a new `layout.spelling_key`. The board
 // keeps its profiles' skills as keys too.
 pub fn skill_key(spelling: Str) -> Text {
   unicode.words(unicode.name_key(without_invisibles(spelling))).join(" ")

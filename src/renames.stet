@@ -4,11 +4,9 @@
 // A segment has a row for both ids of each rename. Of the rows for one id, the newest segment's
 // counts. It outlasts a removal, since a search that's saved again keeps its pairs.
 import bytes { Bytes }
+import ./layout { SegmentRow }
 import ./profiles { Id }
 import ./tables { Table }
-
-// This sorts after a segment's lists, and before its version.
-const row_prefix = "u:"
 
 // A search had this id while the log grew from one size to the other. Before and after that, the id
 // may have been another's.
@@ -39,7 +37,7 @@ pub fn of_rename(edit segments: [Table], old_id: Id, new_id: Id, log_size: Size)
 }
 
 fn look_up(edit segments: [Table], id: Id) -> History {
-  tables.get_newest<History>(edit segments, row_prefix + id) else History {}
+  tables.get_newest<History>(edit segments, SegmentRow.history.prefix + id) else History {}
 }
 
 fn History.renamed(self, old_id: Id, log_size: Size) -> History {
@@ -60,7 +58,7 @@ fn History.renamed(self, old_id: Id, log_size: Size) -> History {
 
 pub fn read_all(edit segments: [Table]) -> Histories {
   var by_id = Map<Id, History>()
-  tables.each_newest<History>(edit segments, row_prefix, (id, history) => {
+  tables.each_newest<History>(edit segments, SegmentRow.history.prefix, (id, history) => {
     by_id[Id(id)] = history
   })
 
@@ -70,7 +68,7 @@ pub fn read_all(edit segments: [Table]) -> Histories {
 pub fn Histories.is_empty(self) -> Bool { @by_id.is_empty() }
 
 pub fn Histories.write(self, edit writer: tables.Writer) {
-  for id in @by_id.keys().sorted() { writer.add(row_prefix + id, @by_id[id]) }
+  for id in @by_id.keys().sorted() { writer.add(SegmentRow.history.prefix + id, @by_id[id]) }
 }
 
 // Whether a profile was logged with this search before a rename. `logged` has each search id in the

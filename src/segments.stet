@@ -2,9 +2,11 @@
 //
 // A segment has a row for each search that was saved or removed, and then a list for each term. A
 // list names searches by their rows' positions. Of the rows for one id, the newest segment's
-// counts. After the lists come the histories of any ids that were in a rename.
+// counts. After the lists come the histories of any ids that were in a rename. layout.stet has
+// their keys.
 import bytes { Bytes }
 import ./filing
+import ./layout { SegmentRow }
 import ./ledgers { Census }
 import ./postings { Postings }
 import ./profiles { Id }
@@ -14,13 +16,6 @@ import ./stores { Store }
 import ./syntax
 import ./tables { Section, Table }
 import ./terms { Term }
-
-// The rows have to sort first, so that the nth row is at position n.
-const row_prefix = "s:"
-const list_prefix = "t:"
-
-// A segment ends with this key, and an empty list, unless an earlier version wrote it.
-const version_key = "v:3"
 
 // `filed_under` repeats what the lists say, so that a listing needn't read them.
 pub data Filed { text: Text, filed_under: List<Text> }
@@ -169,23 +164,23 @@ pub fn merge(edit store: Store, first: Size) {
 
 // Visits the searches in the order of their ids.
 pub fn each_search<E>(edit segments: [Table], visit: fn(Str, Filed) fails E) {
-  tables.each_newest<Row>(edit segments, row_prefix, (id, row) => {
+  tables.each_newest<Row>(edit segments, SegmentRow.search.prefix, (id, row) => {
     if row is :saved(filed) { visit(id, filed) }
   })
 }
 
 // Returns the positions of the segment's searches that are filed under this term.
 pub fn listed_under(edit segment: Table, term: Term) -> List<Size> {
-  segment.get<Listed>(list_prefix + term.key())?.positions else []
+  segment.get<Listed>(SegmentRow.list.prefix + term.key())?.positions else []
 }
 
 // Earlier versions kept invisible characters in a skill's name, and the first kept a space that
 // isn't ASCII. This visits a segment's lists that have such names, each with a term that every
 // profile with that skill has now.
 pub fn each_misnamed_list(edit segment: Table, visit: fn(Term, [Size])) {
-  if segment.find(version_key) is not none { return }
+  if segment.find(layout.spelling_key) is not none { return }
 
-  prefix = list_prefix + Term.skill("").key()
+  prefix = SegmentRow.list.prefix + Term.skill("").key()
   for position in segment.count_before(prefix)..segment.entry_count {
     name = segment.key_with_prefix(position, prefix) else break
     if name.is_ascii() { continue }
@@ -209,7 +204,7 @@ pub fn current_search(edit segments: [Table], position: Size) -> (Id, Query)? {
   }
 
   :saved(filed) = segments[0].value_at<Row>(position) else panic("only saved rows are listed")
-  (Id(key[row_prefix.size..]), parse_saved(filed.text))
+  (Id(key[SegmentRow.search.prefix.size..]), parse_saved(filed.text))
 }
 
 pub fn current_query(edit segments: [Table], id: Id) -> Query? {
@@ -217,7 +212,8 @@ pub fn current_query(edit segments: [Table], id: Id) -> Query? {
 }
 
 fn saved_text(edit segments: [Table], id: Str) -> Text? {
-  some(:saved(filed)) = tables.get_newest<Row>(edit segments, row_prefix + id) else return none
+  some(:saved(filed)) =
+    tables.get_newest<Row>(edit segments, SegmentRow.search.prefix + id) else return none
   filed.text
 }
 
@@ -237,7 +233,7 @@ unique type Builder {
 fn Builder.add_newest_rows(edit self, edit segments: [Table], keeps_removals: Bool) {
   // Whatever the segments hold, each id's newest row is kept.
   claim every sections: List<Section<Row>> {
-    if succeeds and tables.holds(old segments, row_prefix, sections) {
+    if succeeds and tables.holds(old segments, SegmentRow.search.prefix, sections) {
       every section in sections {
         every id in section.keys { was_kept(id, tables.values_of(sections, id), keeps_removals) }
       }
@@ -246,14 +242,14 @@ fn Builder.add_newest_rows(edit self, edit segments: [Table], keeps_removals: Bo
 
   // No other search is added, so one that was replaced or removed doesn't return.
   claim every sections: List<Section<Row>> {
-    if succeeds and tables.holds(old segments, row_prefix, sections) {
+    if succeeds and tables.holds(old segments, SegmentRow.search.prefix, sections) {
       every Builder.add_search(_, id, text) returned _ {
         is_newest(tables.values_of(sections, id), text)
       }
     }
   }
 
-  tables.each_newest<Row>(edit segments, row_prefix, (id, row) => match row {
+  tables.each_newest<Row>(edit segments, SegmentRow.search.prefix, (id, row) => match row {
     :saved(filed) => @add_search(id, filed.text)
     :removed => if keeps_removals { @add_removal(id) }
   })
@@ -299,7 +295,7 @@ fn Builder.add_search(edit self, id: Str, text: Str) {
 fn Builder.add_removal(edit self, id: Str) { @add_row(id, :removed) }
 
 fn Builder.add_row(edit self, id: Str, row: Row) {
-  @writer.add(row_prefix + id, row)
+  @writer.add(SegmentRow.search.prefix + id, row)
   @row_count += 1
 }
 
@@ -308,11 +304,11 @@ fn Builder.seal(edit self, edit store: Store) {
   if @row_count == 0 and @histories.is_empty() { return }
 
   for term in @postings.lists.keys().sorted_by(each => each.key()) {
-    @writer.add(list_prefix + term.key(), Listed { positions: @postings.lists[term] })
+    @writer.add(SegmentRow.list.prefix + term.key(), Listed { positions: @postings.lists[term] })
   }
 
   @histories.write(edit @writer)
-  @writer.add(version_key, Listed { positions: [] })
+  @writer.add(layout.spelling_key, Listed { positions: [] })
   @census.look_up(:everyone)
   file = store.seal(:segment, edit @writer, profile_count: @census.counts.of(:everyone))
   store.manifest.segments.push(file)

@@ -10,6 +10,7 @@ import file_trees
 import io
 import system
 import ./extents
+import ./layout
 import ./match_log
 import ./tables { Seal, Table }
 import ./turns
@@ -18,10 +19,6 @@ pub type Kind = segment | ledger
 
 // `profile_count` is how many profiles a segment's filing counted, which says how fresh it is.
 pub data TableFile { kind: Kind, number: Size, seal: Seal, profile_count: Size }
-
-// Raise this for anything new in the files that an earlier version would pass over. Those from
-// before there was a number can't decode a manifest that has one.
-const current_version = 1
 
 pub data Manifest {
   next_number: Size = 1,
@@ -67,7 +64,7 @@ pub fn create(folder: Path) {
   if names.has("manifest") {
     _ = load(folder)
   } else if names.all(name => file_trees.is_unfinished(name)) {
-    save(folder, Manifest { version: current_version })
+    save(folder, Manifest { version: layout.store_version })
   } else {
     fail Refusal.not_empty(folder.display())
   }
@@ -105,7 +102,7 @@ pub fn change<R, E>(
   var store = Store { folder, manifest: before }
   outcome = make_change(edit store)
   if store.manifest != before {
-    store.manifest.version = current_version
+    store.manifest.version = layout.store_version
     save(folder, store.manifest)
   }
 
@@ -134,7 +131,7 @@ fn lock(folder: Path, shared: Bool) -> io.Lock {
 
 fn load(folder: Path) -> Manifest {
   claim before io.open(_) { io.sync returned _ }
-  claim if succeeds { result.version <= current_version }
+  claim if succeeds { result.version <= layout.store_version }
 
   // A run may have been killed after it renamed the manifest and before it synced the folder.
   // Nothing may be shown or built on that manifest while a power cut could still undo it.
@@ -146,14 +143,14 @@ fn load(folder: Path) -> Manifest {
   if extent.end() != size { fail extents.damaged(file) }
 
   manifest = extents.read<Manifest>(file, extent)
-  if manifest.version > current_version { fail Refusal.too_new(folder.display()) }
+  if manifest.version > layout.store_version { fail Refusal.too_new(folder.display()) }
 
   manifest
 }
 
 fn save(folder: Path, manifest: Manifest) {
   // Whatever this version commits keeps out the earlier ones.
-  proved require manifest.version == current_version
+  proved require manifest.version == layout.store_version
   claim if succeeds { io.save(durable: true) returned _ }
 
   var contents = List<u8>()

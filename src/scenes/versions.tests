@@ -139,7 +139,8 @@ fn opens_before_rename() -> Bool {
 }
 
 // The prefixes of the keys that the earliest version that can open the store knows. It would pass
-// over any others, so a new kind of row needs a new `stores.current_version`.
+// over any others, so a new kind of row needs a new `layout.store_version`. These are
+// written out apart from layout.stet, so that a slip there can't change them.
 fn known_rows(version: Size) -> List<Text> {
   first: List<Text> = ["segment s", "segment t", "segment v", "ledger b", "ledger p", "ledger t"]
   match version {
