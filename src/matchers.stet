@@ -1,5 +1,4 @@
-// Matches profiles against a store's segments. A term's lists and their searches are read when a
-// profile first has that term, and are kept for later profiles.
+// Matches profiles against a store's searches: all of them, or a chosen few.
 import ./filing
 import ./ledgers { Census }
 import ./postings { Postings }
@@ -12,67 +11,59 @@ import ./tables { Table }
 import ./terms { Counts, Term, has_term }
 
 pub unique type Matcher {
-  // If it's only to match these searches, it files them in memory, and reads no segment's lists.
-  chosen: List<Id>? = none,
-
+  scope: Scope,
   files: List<TableFile> = [],
-  opened: List<Table> = [],
   pub readonly histories: Histories = Histories(),
-
-  // The segments and positions that an old segment lists under another spelling of the term.
-  misnamed: Map<Term, List<(Size, Size)>> = Map(),
-
-  // What has been read so far. A search's number is its index in `ids` and `queries`.
-  postings: Postings = Postings {},
-  ids: List<Id> = [],
-  queries: List<Query> = [],
-
-  // By segment and position. A row that a newer segment has replaced or removed has no number.
-  numbers: Map<(Size, Size), Size?> = Map(),
+  loaded: Loaded = Loaded {},
 }
+
+type Scope =
+  // A term's lists and their searches are loaded when a profile first has that term.
+  | every_search(ListReader)
+  // These are all loaded at the start, and filed in memory, so no segment's lists are read.
+  | chosen(List<Id>)
+
+// The searches that are in memory, and their lists. A search's number is its index in `ids` and
+// `queries`.
+type Loaded { postings: Postings = Postings {}, ids: List<Id> = [], queries: List<Query> = [] }
   claim @ids.size == @queries.size
 
 // The ids are sorted, and none comes twice.
 pub data Matches { search_ids: List<Id>, candidate_count: Size }
 
-pub fn Matcher.new() -> Matcher { Matcher {} }
+pub fn Matcher.new() -> Matcher { Matcher { scope: :every_search(ListReader {}) } }
 
-pub fn Matcher.of_chosen(ids: [Id]) -> Matcher { Matcher { chosen: Set.of(ids).keys().sorted() } }
+pub fn Matcher.of_chosen(ids: [Id]) -> Matcher {
+  Matcher { scope: :chosen(Set.of(ids).keys().sorted()) }
+}
 
 // Starts again if the store's segments aren't the ones that it has been reading.
 pub fn Matcher.follow(edit self, store: Store) {
-  files = store.manifest.segments
-  if @files == files { return }
+  if @files == store.manifest.segments { return }
 
-  if @chosen is some(ids) {
-    self = read_chosen(store, ids)
-    return
-  }
-
-  self = Matcher { files, opened: store.open(files) }
-  @histories = renames.read_all(edit @opened)
-  for segment in 0..files.size {
-    segments.each_misnamed_list(edit @opened[segment], (term, positions) => {
-      @misnamed.get_or_insert(term, []).extend(positions.map(position => (segment, position)))
-    })
+  @files = store.manifest.segments
+  @loaded = Loaded {}
+  var opened = store.open(@files)
+  @histories = renames.read_all(edit opened)
+  match @scope {
+    :every_search(_) => @scope = :every_search(ListReader(opened))
+    :chosen(ids) => @loaded = load_chosen(edit opened, ids, Census(store))
   }
 }
 
 // Passes over any that's no longer saved.
-fn read_chosen(store: Store, chosen: [Id]) -> Matcher {
-  var matcher = Matcher { chosen: chosen.list(), files: store.manifest.segments }
-  var opened = store.open(store.manifest.segments), census = Census(store)
-  matcher.histories = renames.read_all(edit opened)
+fn load_chosen(edit opened: [Table], chosen: [Id], take census: Census) -> Loaded {
+  var loaded = Loaded {}
   for id in chosen {
     query = segments.current_query(edit opened, id) else continue
     for term in filing.terms_to_count(query) { census.look_up(term) }
-    matcher.add_search(id, query, census.counts)
+    loaded.file(id, query, census.counts)
   }
 
-  matcher
+  loaded
 }
 
-fn Matcher.add_search(edit self, id: Id, take query: Query, counts: Counts) {
+fn Loaded.file(edit self, id: Id, take query: Query, counts: Counts) {
   // Every profile that fits it will retrieve it, under its own number.
   claim @ids == old @ids + [id] and @queries == old @queries + [query]
   claim every profile: Profile {
@@ -80,38 +71,50 @@ fn Matcher.add_search(edit self, id: Id, take query: Query, counts: Counts) {
   }
 
   _ = @postings.file(@ids.size, query, counts)
+  _ = @add(id, query)
+}
+
+// Returns the search's number. It's in no list yet.
+fn Loaded.add(edit self, id: Id, take query: Query) -> Size {
   @ids.push(id)
   @queries.push(query)
+  @ids.size - 1
 }
 
 pub fn Matcher.find(edit self, profile: Profile) -> Matches {
   // No id comes twice, whatever the segments hold.
   claim if succeeds { result.search_ids.strictly_sorted((a, b) => a < b) }
 
-  // The lists of all the profile's terms have been read, and its matches are the searches in those
-  // that it fits.
+  // The lists of all the profile's terms have been read, or else the chosen searches are still just
+  // as they were filed.
   claim if succeeds {
-    every term: Term {
-      if has_term(profile, term) { @postings.lists.has(term) }
-    }
-  }
-
-  claim if succeeds {
-    every id: Id {
-      result.search_ids.has(id) == any number in 0..@ids.size {
-        @ids[number] == id
-          and postings.retrieves(@postings, profile, number)
-          and fits(profile, @queries[number])
+    if (old self).scope is :chosen(_) {
+      identical(@loaded, old @loaded)
+    } else {
+      every term: Term {
+        if has_term(profile, term) { @loaded.postings.lists.has(term) }
       }
     }
   }
 
-  for term in terms.of_profile(profile) {
-    if not @postings.lists.has(term) { @read_lists(term) }
+  // Its matches are the searches in those lists that it fits.
+  claim if succeeds {
+    every id: Id {
+      result.search_ids.has(id) == any number in 0..@loaded.ids.size {
+        @loaded.ids[number] == id
+          and postings.retrieves(@loaded.postings, profile, number)
+          and fits(profile, @loaded.queries[number])
+      }
+    }
   }
 
-  found = @postings.find_matches(@queries, profile)
-  Matches { search_ids: sorted_ids(found.numbers, @ids), candidate_count: found.candidate_count }
+  if edit @scope is :every_search(reader) { reader.load_for(profile, edit @loaded) }
+
+  found = @loaded.postings.find_matches(@loaded.queries, profile)
+  Matches {
+    search_ids: sorted_ids(found.numbers, @loaded.ids),
+    candidate_count: found.candidate_count,
+  }
 }
 
 // Only an id's newest row has a number, so there should be no repeats to remove. But that rests on
@@ -130,31 +133,70 @@ fn sorted_ids(numbers: Set<Size>, ids: [Id]) -> List<Id> {
   found
 }
 
-fn Matcher.read_lists(edit self, term: Term) {
-  var rows = @misnamed.swap_remove(term) else []
+// Where a search's row is. `segment` is an index in the reader's.
+data RowPlace { segment: Size, position: Size }
+
+// Loads the segments' lists, a term at a time, and each search in them just once.
+unique type ListReader {
+  opened: List<Table> = [],
+
+  // The rows that an old segment lists under another spelling of the term.
+  misnamed: Map<Term, List<RowPlace>> = Map(),
+
+  // The rows that have been read. One that a newer segment has replaced or removed has no number.
+  numbers: Map<RowPlace, Size?> = Map(),
+}
+
+fn ListReader.new(take opened: List<Table>) -> ListReader {
+  var misnamed = Map<Term, List<RowPlace>>()
+  for segment, edit table in opened {
+    segments.each_misnamed_list(edit table, (term, positions) => {
+      places = positions.map(position => RowPlace { segment, position })
+      misnamed.get_or_insert(term, []).extend(places)
+    })
+  }
+
+  ListReader { opened, misnamed }
+}
+
+fn ListReader.load_for(edit self, profile: Profile, edit loaded: Loaded) {
+  claim if succeeds {
+    every term: Term {
+      if has_term(profile, term) { loaded.postings.lists.has(term) }
+    }
+  }
+
+  for term in terms.of_profile(profile) {
+    if not loaded.postings.lists.has(term) { @load_lists(term, edit loaded) }
+  }
+}
+
+fn ListReader.load_lists(edit self, term: Term, edit loaded: Loaded) {
+  var places = @misnamed.swap_remove(term) else []
   for segment, edit table in @opened {
-    for position in segments.listed_under(edit table, term) { rows.push((segment, position)) }
+    for position in segments.listed_under(edit table, term) {
+      places.push(RowPlace { segment, position })
+    }
   }
 
   var list = List<Size>()
-  for (segment, position) in rows {
-    if @number_of(segment, position) is some(number) { list.push(number) }
+  for place in places {
+    if @load_search(place, edit loaded) is some(number) { list.push(number) }
   }
 
-  @postings.lists[term] = list
+  loaded.postings.lists[term] = list
 }
 
-fn Matcher.number_of(edit self, segment: Size, position: Size) -> Size? {
-  if @numbers.get((segment, position)) is some(known) { return known }
+// Returns the search's number, if the row still counts.
+fn ListReader.load_search(edit self, place: RowPlace, edit loaded: Loaded) -> Size? {
+  if @numbers.get(place) is some(known) { return known }
 
   var number: Size? = none
-  if segments.current_search(edit @opened[segment..], position) is some((id, query)) {
-    number = @ids.size
-    @ids.push(id)
-    @queries.push(query)
+  if segments.current_search(edit @opened[place.segment..], place.position) is some((id, query)) {
+    number = loaded.add(id, query)
   }
 
-  @numbers[(segment, position)] = number
+  @numbers[place] = number
   number
 }
 
