@@ -2,7 +2,6 @@
 // holds nobody up.
 import io
 import random
-import system
 import ./boards
 import ./feeds
 import ./ledgers
@@ -12,17 +11,9 @@ import ./matchers { Matcher, Tally }
 import ./merging
 import ./profiles { Id }
 import ./recording { Logged, Recorder }
-import ./segments { QueryText }
+import ./search_input { QueryText }
+import ./segments
 import ./stores { Store }
-
-pub data BadInput { line_number: Size?, message: Text }
-
-pub BadInput is Shown {
-  fn text(self) -> LogLine {
-    message = system.unquoted_line(@message)
-    if @line_number is some(number) { "line {number}: {message}" } else { message }
-  }
-}
 
 fn change_and_merge<R, E>(folder: Path, make_change: fn(edit Store) -> R fails E) -> R {
   stores.change(folder, (edit store) => {
@@ -35,46 +26,13 @@ fn change_and_merge<R, E>(folder: Path, make_change: fn(edit Store) -> R fails E
 pub fn init(folder: Path) { stores.create(folder) }
 
 pub fn save(folder: Path, id: Id, query: Str) {
-  searches = Map<Id, QueryText>.of_pairs([(id, read_query(query, none))])
+  searches = Map<Id, QueryText>.of_pairs([(id, QueryText(query))])
   change_and_merge(folder, (edit store) => segments.save(edit store, searches))
 }
 
 pub fn load(folder: Path, file: Path?) {
-  var searches = Map<Id, QueryText>(), line_number = 0
-  io.reader_or_stdin(file).each_line(line => {
-    line_number += 1
-    written = line.utf8() else fail BadInput { line_number, message: "it isn't UTF-8" }
-    text = profiles.with_plain_spaces(after_byte_order_marks(written))
-    if text.is_blank() { return }
-
-    (word, query) = split_first_word(text.trim())
-    id = Id.of(word) else fail BadInput { line_number, message: "an id must be one printable word" }
-    if searches.has(id) {
-      fail BadInput { line_number, message: "an earlier line has the id {id}" }
-    }
-
-    searches[id] = read_query(query, line_number)
-  })
-
+  searches = search_input.read_file(file)
   change_and_merge(folder, (edit store) => segments.save(edit store, searches))
-}
-
-// Files that have been joined may each begin with one, even if they hold nothing else.
-fn after_byte_order_marks(line: Str) -> Str {
-  var rest = line
-  while rest.strip_prefix("\u{feff}") is some(shorter) { rest = shorter }
-  rest
-}
-
-fn split_first_word(text: Str) -> (Str, Str) {
-  end = text.find_in(ascii_set(" \t")) else text.size
-  (text[..end], text[end..])
-}
-
-fn read_query(text: Str, line_number: Size?) -> QueryText {
-  QueryText(text) catch e {
-    fail BadInput { line_number, message: "{e.message}, at column {e.column} of the query" }
-  }
 }
 
 pub fn remove(folder: Path, ids: [Id]) {
@@ -158,7 +116,7 @@ pub fn catch_up(folder: Path, chosen: List<Id>?) {
 pub fn find(folder: Path, written: Str) {
   claim stores.change never called
 
-  query = read_query(written, none).query()
+  query = QueryText(written).query()
   var opened = stores.view(folder, store => store.open(store.manifest.ledgers))
   io.with_stdout(add => boards.each_profile(edit opened, profile => {
     if query.matches(profile) { add("{profile.id}\n") }

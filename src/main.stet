@@ -6,6 +6,7 @@ import ./ledgers
 import ./match_log
 import ./profiles { Id }
 import ./recording
+import ./search_input
 import ./segments
 import ./stores
 import ./turns
@@ -100,7 +101,7 @@ fn main() -> u8 {
   options = cli.read<Options>("standing") catch e { return cli.report(e) }
   run(options) catch e {
     code: u8 = match e {
-      commands.BadInput(_) | commands.RefusedProfiles(_) => input_refused
+      search_input.BadInput(_) | commands.RefusedProfiles(_) => input_refused
       segments.UnknownSearch(_) | segments.IdInUse(_) | ledgers.NotOnBoard(_) => input_refused
       else => file_failed
     }

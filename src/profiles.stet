@@ -1,6 +1,7 @@
 // The documents that arrive: a person's skills, and the salary that they ask for.
 import json { Json }
 import unicode
+import ./cleaning
 
 // Names a search or a profile. Output separates ids by tabs and lines, so they hold neither.
 pub type Id = Text where is_id(it), "must be one word, with no spaces or control characters"
@@ -20,32 +21,7 @@ pub fn is_id(text: Str) -> Bool {
 // Keys name the lists in a segment, so a change here needs a new `layout.spelling_key`. The board
 // keeps its profiles' skills as keys too.
 pub fn skill_key(spelling: Str) -> Text {
-  unicode.words(unicode.name_key(without_invisibles(spelling))).join(" ")
-}
-
-pub fn without_invisibles(text: Str) -> Text {
-  if text.is_ascii() { return text }
-
-  var kept = ""
-  for c in text.chars {
-    if c is not '\u{ad}' | '\u{200b}' | '\u{200e}' | '\u{200f}' | '\u{2060}' | '\u{feff}' {
-      kept.push_char(c)
-    }
-  }
-
-  kept
-}
-
-// Tabs and line breaks stay as they are.
-pub fn with_plain_spaces(text: Str) -> Text {
-  if text.is_ascii() { return text }
-
-  var plain = ""
-  for c in text.chars {
-    plain.push_char(if c.is_space() and not c.is_unsafe_to_print() { ' ' } else { c })
-  }
-
-  plain
+  unicode.words(unicode.name_key(cleaning.without_invisibles(spelling))).join(" ")
 }
 
 // Reads a line of JSON. An unknown field is refused, because a misspelled "salary" would lead to

@@ -12,8 +12,8 @@ import ./postings { Postings }
 import ./profiles { Id }
 import ./queries { Query }
 import ./renames { Histories }
+import ./search_input { QueryText, parse_saved }
 import ./stores { Store }
-import ./syntax
 import ./tables { Section, Table }
 import ./terms { Term }
 
@@ -25,19 +25,6 @@ data Listed { positions: List<Size> }
 
 Row is Bytes { is_saved = true }
 Listed is Bytes { is_saved = true }
-
-// A query's text, which is known to parse.
-pub type QueryText { pub readonly text: Text }
-
-// Invisible characters are dropped here, and other kinds of space become plain ones. The parser
-// can't do that, since it has to go on reading the texts that were saved with them.
-pub fn QueryText.new(written: Str) -> QueryText {
-  text = profiles.with_plain_spaces(profiles.without_invisibles(written).trim())
-  _ = syntax.parse(text)
-  QueryText { text: text.trim() }
-}
-
-pub fn QueryText.query(self) -> Query { parse_saved(@text) }
 
 pub data UnknownSearch { id: Text }
 
@@ -215,10 +202,6 @@ fn saved_text(edit segments: [Table], id: Str) -> Text? {
   some(:saved(filed)) =
     tables.get_newest<Row>(edit segments, SegmentRow.search.prefix + id) else return none
   filed.text
-}
-
-fn parse_saved(text: Str) -> Query {
-  syntax.parse(text, :saved) catch _ { panic("only a QueryText is saved, and it parses") }
 }
 
 // Makes a segment from rows that are added in the order of their ids.
