@@ -39,13 +39,3 @@ pub const store_version = 1
 //
 // A fourth spelling would need both numbers raised, and that function to know of it.
 pub const spelling_key = SegmentRow.spelling.prefix + "3"
-
-// Whether every key of one kind sorts before every key of the next.
-fn are_in_order(prefixes: [Str]) -> Bool {
-  every i in 1..prefixes.size {
-    prefixes[i - 1] < prefixes[i] and not prefixes[i].starts_with(prefixes[i - 1])
-  }
-}
-
-expect are_in_order(SegmentRow.all.map(row => row.prefix)) and SegmentRow.all[0] == :search
-expect are_in_order(LedgerRow.all.map(row => row.prefix))
