@@ -28,7 +28,7 @@ test "alternatives are filed under each, and compete by their total" {
   expect filed_under("sql and zig or go and rust") == "skill:zig skill:rust"
 }
 
-// NOTES.md has an open question about this. The two that are chosen total 70, and go has 50.
+// README.md gives this limit. The two that are chosen total 70, and go has 50.
 test "alternatives choose separately, even if they share a skill that's rarer than their total" {
   expect filed_under("go and rust or go and salary 90000..90000") == "skill:rust salary:90000"
   expect filed_under("go and (rust or salary 90000..90000)") == "skill:go"

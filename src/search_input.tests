@@ -28,7 +28,7 @@ fn is_accepted(written: Str) -> Bool {
   true
 }
 
-// Characters of each kind, and where the ticket lets them stand in a skill that has no quotes.
+// Characters of each kind, and where README.md lets them stand in a skill that has no quotes.
 table Sign     | text: Str | may_begin: Bool | may_follow: Bool {
   letter       | "x"       | true            | true
   capital      | "É"       | true            | true

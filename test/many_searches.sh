@@ -1,6 +1,6 @@
 #!/bin/sh
-# Loads a million searches into a store that has a million, a third of them in one long list.
-# Then it renames some.
+# Both load and rename have to stay quick in a store that has a million searches or more, a third
+# of them in one long list.
 set -eu
 
 searches() {
