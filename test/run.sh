@@ -14,6 +14,17 @@ test ! -s out
 "$PROGRAM" log > out
 diff expected out
 
+echo '{"id":"bo","skills":["SQL","Go","PHP"],"salary":95000}' | cat ada.jsonl - > people.jsonl
+printf '3\tbo\tbackend\n' > latest
+"$PROGRAM" record people.jsonl > out
+diff latest out
+"$PROGRAM" log --after 0 > out
+cat expected latest | diff - out
+"$PROGRAM" log --after 2 > out
+diff latest out
+"$PROGRAM" log --after 3 > out
+test ! -s out
+
 # Searches with 100,000 alternatives or requirements, and a profile with 100,000 skills.
 {
   echo "any $(seq -s ' or ' 100000)"
@@ -21,7 +32,7 @@ diff expected out
   echo "too-many $(seq -s ' and ' 100001)"
 } | "$PROGRAM" load -
 echo "{\"id\":\"max\",\"skills\":[\"$(seq -s '","' 100000)\"]}" | "$PROGRAM" record > out
-printf '3\tmax\tall\n4\tmax\tany\n5\tmax\tno-php\n' | diff - out
+printf '4\tmax\tall\n5\tmax\tany\n6\tmax\tno-php\n' | diff - out
 "$PROGRAM" merge
 "$PROGRAM" list | cut -f 1,3 | grep -qx "$(printf 'too-many\tskill:100001')"
 
